@@ -1,0 +1,137 @@
+// When each bell rings. To work out one world, the islanders have to know what would happen in all
+// the others, so every world is worked out together, an evening at a time.
+import ./island { Island, Islander, World, eye_color, world_limit }
+
+part forecast_lemmas
+
+// The evening on which each islander rings, or none for one who never does.
+pub type Schedule = List<Int?>
+
+// A bell as it's known during `day`. That evening's bells haven't been heard yet, which is what
+// makes all the decisions of one evening happen together.
+pub fn heard_before(day: Int, bell: Int?) -> Int? {
+  if bell is some(evening) and evening < day { evening } else { none }
+}
+
+pub spec fn sound_the_same(a: [Int?], b: [Int?], day: Int) -> Bool {
+  a.size == b.size
+    and every who in 0..a.size { heard_before(day, a[who]) == heard_before(day, b[who]) }
+}
+
+// The rule of the game: every world that fits what `who` sees, and the bells so far, agrees on the
+// color of their eyes.
+pub spec fn can_deduce(
+  island: Island,
+  bells: [Schedule],
+  world: World,
+  who: Islander,
+  day: Int,
+) -> Bool {
+  require bells.size == world_limit(island.population) and world < bells.size
+
+  every other in 1..bells.size {
+    if island.looks_alike(who, world, other) and sound_the_same(bells[world], bells[other], day) {
+      eye_color(other, who) == eye_color(world, who)
+    }
+  }
+}
+
+pub spec fn has_rung(bell: Int?, day: Int) -> Bool { bell is some(evening) and evening <= day }
+
+pub spec fn is_complete(island: Island, bells: [Schedule]) -> Bool {
+  bells.size == world_limit(island.population)
+    and every schedule in bells { schedule.size == island.population }
+}
+
+// By the end of `day`, just those who can deduce their color have rung.
+pub spec fn follows_rule(island: Island, bells: [Schedule], day: Int) -> Bool {
+  require is_complete(island, bells)
+
+  every world in 1..bells.size {
+    every who in 0..island.population {
+      has_rung(bells[world][who], day) == (day >= 1 and can_deduce(island, bells, world, who, day))
+    }
+  }
+}
+
+// `bells` has a schedule for each world, and an unused one at 0.
+pub type Forecast { pub readonly island: Island, pub readonly bells: List<Schedule> }
+  claim is_complete(@island, @bells)
+  // This covers every day that will ever come, so "never" really means never.
+  claim every day: Int { follows_rule(@island, @bells, day) }
+
+pub fn Forecast.new(take island: Island) -> Forecast {
+  claim result.island == island
+
+  silence: Schedule = List.filled(island.population, none)
+  var bells = List.filled(world_limit(island.population), silence)
+  var day = 1
+  loop {
+    invariant day >= 1 and is_complete(island, bells) and all_rang_before(bells, day)
+    invariant every earlier: Int {
+      if earlier < day { follows_rule(island, bells, earlier) }
+    }
+
+    next = after_evening(island, bells, day)
+
+    // An evening that's silent in every world teaches nobody anything, so all the rest are too.
+    if next == bells {
+      prove every later: Int {
+        if later >= day { follows_rule(island, bells, later) }
+      } by {
+        silence_lasts(island, bells, day, later)
+      }
+
+      return Forecast { island, bells }
+    }
+
+    prove every earlier: Int {
+      if earlier < day { follows_rule(island, next, earlier) }
+    } by {
+      past_is_kept(island, bells, next, day, earlier)
+    }
+
+    proof evening_follows_rule(island, bells, next, day)
+    bells = next
+    day += 1
+  }
+}
+
+fn after_evening(island: Island, bells: [Schedule], day: Int) -> List<Schedule> {
+  proved require is_complete(island, bells)
+  claim is_next(island, bells, result, day)
+
+  List.filled_by(bells.size, world => List.filled_by(island.population, who => {
+    bell = bells[world][who]
+    if world > 0 and bell is none and is_sure(island, bells, world, who, day) {
+      some(day)
+    } else {
+      bell
+    }
+  }))
+}
+
+fn is_sure(island: Island, bells: [Schedule], world: World, who: Islander, day: Int) -> Bool {
+  proved require is_complete(island, bells) and world < bells.size
+  claim result == can_deduce(island, bells, world, who, day)
+
+  for other in 1..bells.size {
+    if eye_color(other, who) == eye_color(world, who) { continue }
+    if sounds_alike(bells[world], bells[other], day) and island.looks_alike(who, world, other) {
+      return false
+    }
+  }
+
+  true
+}
+
+pub fn sounds_alike(a: [Int?], b: [Int?], day: Int) -> Bool {
+  require a.size == b.size
+  claim result == sound_the_same(a, b, day)
+
+  for who in 0..a.size {
+    if heard_before(day, a[who]) != heard_before(day, b[who]) { return false }
+  }
+
+  true
+}

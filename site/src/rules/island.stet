@@ -1,0 +1,69 @@
+// Who lives on an island, what eyes they might have, and who can see whom.
+
+pub type Population = Int where 2 <= it <= 6
+
+// Islanders are numbered clockwise around the green.
+pub type Islander = Int where 0 <= it < 6
+
+// One way that everyone's eyes could be, with a bit set for each blue-eyed islander. There's no
+// world 0, since everyone knows that at least one of them has blue eyes.
+pub type World = Int where 1 <= it < 64
+
+pub type Color = blue | brown
+
+// A place for a hedge. It's in front of `viewer`, and a hedge there blocks only their view of
+// `hidden`, who can still see them.
+pub data Plot { viewer: Islander, hidden: Islander }
+
+pub data Island { population: Population, hedges: List<Plot> }
+
+// The worlds that are possible for this many islanders are `1..world_limit(population)`.
+pub table world_limit(population: Population) -> Int {
+  2    => 4
+  3    => 8
+  4    => 16
+  5    => 32
+  else => 64
+}
+
+pub fn eye_color(world: World, who: Islander) -> Color {
+  if ((world >> who) & 1) == 1 { :blue } else { :brown }
+}
+
+// In every world that's considered, one of the island's own people has blue eyes.
+pub proof fn someone_has_blue_eyes(population: Population, world: World) {
+  require world < world_limit(population)
+  claim any who in 0..population { eye_color(world, who) == :blue }
+}
+
+pub fn Plot.fits(self, population: Population) -> Bool {
+  @viewer != @hidden and @viewer < population and @hidden < population
+}
+
+pub fn all_plots(population: Population) -> List<Plot> {
+  var plots = List<Plot>()
+  for viewer in 0..population {
+    for hidden in 0..population {
+      if viewer != hidden { plots.push(Plot { viewer, hidden }) }
+    }
+  }
+
+  plots
+}
+
+pub fn Island.sees(self, viewer: Islander, other: Islander) -> Bool {
+  viewer != other and not @hedges.has(Plot { viewer, hidden: other })
+}
+
+// Whether all the eyes that `viewer` can see are the same in both worlds.
+pub fn Island.looks_alike(self, viewer: Islander, a: World, b: World) -> Bool {
+  claim result == every other in 0..@population {
+    if @sees(viewer, other) { eye_color(a, other) == eye_color(b, other) }
+  }
+
+  for other in 0..@population {
+    if eye_color(a, other) != eye_color(b, other) and @sees(viewer, other) { return false }
+  }
+
+  true
+}
