@@ -1,0 +1,54 @@
+// The hedges that a player has planted, and the ground that limits where they can go.
+import ./island { Island, Plot, Population }
+
+// Old hedges can't be cut, and nothing grows on rocks.
+pub data Ground { population: Population, old_hedges: List<Plot> = [], rocks: List<Plot> = [] }
+
+pub fn Ground.is_open(self, plot: Plot) -> Bool {
+  plot.fits(@population) and not @old_hedges.has(plot) and not @rocks.has(plot)
+}
+
+pub type Growth = bare | hedge | old_hedge | rocks
+
+pub type Garden { pub readonly ground: Ground, pub readonly planted: List<Plot> }
+  claim every plot in @planted {
+    plot.fits(@ground.population)
+      and not @ground.rocks.has(plot)
+      and not @ground.old_hedges.has(plot)
+  }
+  // No hedge counts twice against par.
+  claim every plot: Plot { @planted.count_of(plot) <= 1 }
+
+// Plants those of `plots` that the ground allows.
+pub fn Garden.new(take ground: Ground, plots: [Plot]) -> Garden {
+  claim result.ground == ground
+
+  var garden = Garden { ground, planted: [] }
+  for plot in plots { garden.set(plot, true) }
+  garden
+}
+
+// Plants or cuts one hedge. That does nothing where the ground isn't open.
+pub fn Garden.set(edit self, plot: Plot, is_planted: Bool) {
+  claim @ground == old @ground
+  claim @planted.has(plot) == (is_planted and @ground.is_open(plot))
+  claim every other: Plot {
+    other == plot or @planted.has(other) == (old @planted).has(other)
+  }
+
+  if not is_planted {
+    @planted.retain(other => other != plot)
+  } else if @ground.is_open(plot) and not @planted.has(plot) {
+    @planted.push(plot)
+  }
+}
+
+pub fn Garden.growth(self, plot: Plot) -> Growth {
+  if @planted.has(plot) { return :hedge }
+  if @ground.old_hedges.has(plot) { return :old_hedge }
+  if @ground.rocks.has(plot) { :rocks } else { :bare }
+}
+
+pub fn Garden.island(self) -> Island {
+  Island { population: @ground.population, hedges: @ground.old_hedges + @planted }
+}

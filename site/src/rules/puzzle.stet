@@ -1,0 +1,47 @@
+// A puzzle asks for a schedule of bells. The only way to make one is from a garden that gives it.
+import ./forecast { Forecast }
+import ./garden { Garden }
+import ./island { Islander, World, world_limit }
+
+// With several `worlds`, one set of hedges has to give the wanted bells in each of them.
+pub type Puzzle {
+  pub readonly worlds: List<World>,
+  pub readonly answer: Garden,
+  pub readonly wanted: Forecast,
+}
+  claim not @worlds.is_empty() and every world in @worlds { world < @wanted.bells.size }
+  // The target is what really happens with hedges that a player is allowed to plant.
+  claim @wanted.island.population == @answer.ground.population
+  claim @wanted.island.hedges == @answer.ground.old_hedges + @answer.planted
+
+pub fn Puzzle.new(take worlds: List<World>, take answer: Garden) -> Puzzle {
+  require not worlds.is_empty()
+  require worlds.all(world => world < world_limit(answer.ground.population))
+
+  Puzzle { worlds, wanted: Forecast(answer.island()), answer }
+}
+
+// The number of hedges that's known to be enough.
+pub fn Puzzle.par(self) -> Int { @answer.planted.size }
+
+// A bell that doesn't ring when it's wanted.
+pub data Miss { world: World, who: Islander, wanted: Int?, heard: Int? }
+
+// Returns none if the puzzle is solved.
+pub fn Puzzle.first_miss(self, attempt: Forecast) -> Miss? {
+  require attempt.island.population == @wanted.island.population
+  claim (result is none) == every world in @worlds { attempt.bells[world] == @wanted.bells[world] }
+
+  for world in @worlds {
+    for who in 0..attempt.island.population {
+      (wanted, heard) = (@wanted.bells[world][who], attempt.bells[world][who])
+      if wanted != heard { return Miss { world, who, wanted, heard } }
+    }
+  }
+
+  none
+}
+
+pub fn Puzzle.is_solved_by(self, garden: Garden) -> Bool {
+  @first_miss(Forecast(garden.island())) is none
+}
