@@ -1,0 +1,50 @@
+// Where things stand on the map, whose center is at (0, 0).
+import math { pi, tau }
+
+import ./island { Islander, Plot, Population }
+
+pub const map_size = 760.0
+
+const ring_radius = 250.0
+
+// A hedge is an arc round its viewer. It's close enough to them that it never touches a line of
+// sight between two others.
+const hedge_distance = 89.0
+
+pub data Point { x: F64, y: F64 }
+
+pub const center = Point { x: 0.0, y: 0.0 }
+
+pub fn Point.toward(self, angle: F64, distance: F64) -> Point {
+  Point { x: @x + angle.cos() * distance, y: @y + angle.sin() * distance }
+}
+
+pub fn Point.angle_to(self, other: Point) -> F64 { (other.y - @y).atan2(other.x - @x) }
+
+// The point as an SVG path or transform has it.
+pub fn Point.svg(self) -> Text { "{@x.to_fixed(1)} {@y.to_fixed(1)}" }
+
+// The direction of an islander from the center.
+pub fn bearing(population: Population, who: Islander) -> F64 {
+  // Two or four stand on the diagonals, which leaves room beside them for what they say.
+  first = if population is 2 | 4 { -0.75 * pi } else { -0.5 * pi }
+  first + tau * F64(who) / F64(population)
+}
+
+pub fn spot(population: Population, who: Islander) -> Point {
+  center.toward(bearing(population, who), ring_radius)
+}
+
+// The direction in which a plot's viewer looks across it.
+pub fn heading(population: Population, plot: Plot) -> F64 {
+  spot(population, plot.viewer).angle_to(spot(population, plot.hidden))
+}
+
+// The angle that a plot covers, as its viewer sees it.
+fn plot_angle(population: Population) -> F64 { pi / F64(max(population, 4)) }
+
+// A point on a plot's arc, where `along` goes from -0.5 at one end to 0.5 at the other.
+pub fn on_plot(population: Population, plot: Plot, along: F64) -> Point {
+  angle = heading(population, plot) + along * plot_angle(population)
+  spot(population, plot.viewer).toward(angle, hedge_distance)
+}

@@ -1,0 +1,16 @@
+.halo, .bed, .shine { fill: none; stroke-linecap: round; stroke-linejoin: round }
+.halo { stroke: var(--halo, transparent); stroke-width: 42 }
+.bed { stroke: var(--soil); stroke-width: 17; transition: stroke var(--sunset) }
+
+.underside { fill: #175a2e }
+.leaves { fill: #2c9145 }
+.shine { stroke: #7fd37a; stroke-width: 3 }
+
+.yew { fill: #17453b; stroke: #0a2620; stroke-width: 2; stroke-linejoin: round }
+.rock { fill: #c3c6cc; stroke: #6d727c; stroke-width: 2; stroke-linejoin: round }
+
+@media (prefers-reduced-motion: no-preference) {
+  .shrub { animation: grow 280ms cubic-bezier(.3, 1.7, .6, 1) backwards }
+}
+
+@keyframes grow { from { scale: 0 } }

@@ -1,0 +1,4 @@
+path { fill: none; stroke-linecap: round; stroke-linejoin: round; transition: opacity 150ms }
+
+.sight { stroke: white; stroke-width: 2.2; opacity: .6 }
+.blocked { stroke: #14482a; stroke-width: 4.5; stroke-dasharray: .1 10 }

@@ -1,0 +1,41 @@
+// The lines of sight. Each pair of islanders has two, side by side, one for each direction.
+import math { pi }
+
+import ../rules/cast { name_of }
+import ../rules/island { Island, Plot, Population, all_plots }
+import ../rules/layout { Point, heading, spot }
+
+// The two ends of the line from a plot's viewer to the islander beyond it.
+fn ends(population: Population, plot: Plot) -> (Point, Point) {
+  ahead = heading(population, plot)
+  aside = ahead + pi / 2.0
+  tail = spot(population, plot.viewer).toward(aside, 5.0).toward(ahead, 58.0)
+  tip = spot(population, plot.hidden).toward(aside, 5.0).toward(ahead, -62.0)
+  (tail, tip)
+}
+
+fn arrow(population: Population, plot: Plot) -> Text {
+  (tail, tip) = ends(population, plot)
+  ahead = heading(population, plot)
+  (left, right) = (tip.toward(ahead - 0.5, -10.0), tip.toward(ahead + 0.5, -10.0))
+  "M{tail.svg()}L{tip.svg()}M{left.svg()}L{tip.svg()}L{right.svg()}"
+}
+
+// A dotted line from a hedge to the islander whom it hides.
+fn shadow(population: Population, plot: Plot) -> Text {
+  (tail, tip) = ends(population, plot)
+  "M{tail.toward(heading(population, plot), 40.0).svg()}L{tip.svg()}"
+}
+
+pub view SightLines(island: Island) {
+  <g aria-hidden="true">
+    for plot in all_plots(island.population) key (plot.viewer, plot.hidden) {
+      is_open = island.sees(plot.viewer, plot.hidden)
+      <path
+        class={if is_open { "sight" } else { "blocked" }}
+        d={if is_open { arrow(island.population, plot) } else { shadow(island.population, plot) }}
+        data-line="{name_of(plot.viewer)} to {name_of(plot.hidden)}"
+      />
+    }
+  </g>
+}
