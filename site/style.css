@@ -27,3 +27,8 @@
   color: var(--ink);
   transition: background-color var(--sunset);
 }
+
+/* A button that sits on the water, and not on a card. */
+.on-sea { border-color: transparent; background: #04283a59; color: white; box-shadow: none }
+.on-sea:hover:not(:disabled) { background: #04283a99 }
+.on-sea:focus-visible { outline-color: white }

@@ -1,10 +1,14 @@
-import ./rules/almanac { levels }
-import ./views/map { IslandMap }
+import widgets/toasts
+import widgets/tooltips
+
+import ./views/stage { Stage }
 
 view Page() {
-  live puzzle = levels[19].puzzle()
-
-  <main class="game light">
-    <IslandMap garden={@puzzle.answer} world={@puzzle.worlds[0]}/>
-  </main>
+  <div class="game light">
+    <main>
+      <Stage/>
+    </main>
+    <toasts.ToastList/>
+    <tooltips.Tooltips/>
+  </div>
 }

@@ -1,7 +1,7 @@
 // Where things stand on the map, whose center is at (0, 0).
 import math { pi, tau }
 
-import ./island { Islander, Plot, Population }
+import ./island { Islander, Plot, Population, all_plots }
 
 pub const map_size = 760.0
 
@@ -10,6 +10,12 @@ const ring_radius = 250.0
 // A hedge is an arc round its viewer. It's close enough to them that it never touches a line of
 // sight between two others.
 const hedge_distance = 89.0
+
+// How far from the middle of a plot the pointer can be, and still touch it.
+const plot_reach = 30.0
+
+// How far an islander's figure reaches from their spot.
+const figure_reach = 58.0
 
 pub data Point { x: F64, y: F64 }
 
@@ -20,6 +26,8 @@ pub fn Point.toward(self, angle: F64, distance: F64) -> Point {
 }
 
 pub fn Point.angle_to(self, other: Point) -> F64 { (other.y - @y).atan2(other.x - @x) }
+
+pub fn Point.distance_to(self, other: Point) -> F64 { (other.x - @x).hypot(other.y - @y) }
 
 // The point as an SVG path or transform has it.
 pub fn Point.svg(self) -> Text { "{@x.to_fixed(1)} {@y.to_fixed(1)}" }
@@ -47,4 +55,23 @@ fn plot_angle(population: Population) -> F64 { pi / F64(max(population, 4)) }
 pub fn on_plot(population: Population, plot: Plot, along: F64) -> Point {
   angle = heading(population, plot) + along * plot_angle(population)
   spot(population, plot.viewer).toward(angle, hedge_distance)
+}
+
+// The nearest plot, if any is within reach.
+pub fn plot_at(population: Population, point: Point) -> Plot? {
+  var nearest: Plot? = none, reach = plot_reach
+  for plot in all_plots(population) {
+    distance = point.distance_to(on_plot(population, plot, 0.0))
+    if distance < reach { (nearest, reach) = (plot, distance) }
+  }
+
+  nearest
+}
+
+pub fn islander_at(population: Population, point: Point) -> Islander? {
+  for who in 0..population {
+    if point.distance_to(spot(population, who)) < figure_reach { return who }
+  }
+
+  none
 }

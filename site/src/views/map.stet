@@ -1,26 +1,68 @@
-// The island, seen from above.
+// The island, seen from above. The map as a whole hears the pointer, since a stroke crosses many
+// things. Each thing on it only hears the keyboard and screen readers.
 import ../rules/cast { name_of, person }
-import ../rules/garden { Garden }
-import ../rules/island { World, all_plots, eye_color }
+import ../rules/island { Islander, Plot, all_plots, eye_color }
 import ../rules/layout { map_size, spot }
+import ../state/drawing
+import ../state/game
 import ./figure { Figure }
 import ./hedge { PlotArt }
 import ./scenery { Scenery }
 import ./sight { SightLines }
 
-pub view IslandMap(garden: Garden, world: World) {
-  live population = garden.ground.population
-
-  <svg id="map" viewBox="{-map_size / 2.0} {-map_size / 2.0} {map_size} {map_size}" role="group" aria-label="The island">
-    <Scenery population={@population}/>
-    <SightLines island={garden.island()}/>
-    for plot in all_plots(@population) key (plot.viewer, plot.hidden) {
-      <PlotArt population={@population} plot={plot} growth={garden.growth(plot)}/>
+pub view IslandMap() {
+  <svg
+    id="map"
+    viewBox="{-map_size / 2.0} {-map_size / 2.0} {map_size} {map_size}"
+    role="group"
+    aria-label="The island"
+    class.aiming={drawing.aim is not none}
+    on.pointerdown={drawing.press(event)}
+    on.pointermove={drawing.move(event)}
+    on.pointerup={drawing.release(event)}
+    on.pointercancel={drawing.cancel()}
+    on.pointerleave={drawing.aim_at(none)}
+  >
+    <Scenery population={game.population}/>
+    <SightLines island={drawing.preview.island()} aim={drawing.aim}/>
+    for plot in all_plots(game.population) key (plot.viewer, plot.hidden) {
+      <PlotControl plot={plot}/>
     }
-    for who in 0..@population {
-      <g class="islander" role="img" aria-label="{name_of(who)}, {eye_color(world, who).name} eyes" transform="translate({spot(@population, who).svg()})">
-        <Figure person={person(who)} eyes={eye_color(world, who)}/>
-      </g>
-    }
+    for who in 0..game.population { <Resident who={who}/> }
+    <polyline class="trail" points={drawing.trail.map(point => point.svg()).join(" ")}/>
   </svg>
+}
+
+view PlotControl(plot: Plot) {
+  live growth = drawing.preview.growth(plot)
+
+  <g
+    class="plot"
+    class.aimed={drawing.aim == plot}
+    role="checkbox"
+    tabindex="0"
+    aria-label="Hide {name_of(plot.hidden)} from {name_of(plot.viewer)}"
+    aria-checked={@growth is :hedge | :old_hedge}
+    aria-disabled={@growth is :rocks | :old_hedge}
+    on.click={if event.click_count == 0 { game.toggle(plot) }}
+    on.keydown.enter={game.toggle(plot)}
+    on.keydown.space.prevent={game.toggle(plot)}
+    on.focus={drawing.aim_at(plot)}
+    on.blur={drawing.aim_at(none)}
+  >
+    <PlotArt population={game.population} plot={plot} growth={@growth}/>
+  </g>
+}
+
+view Resident(who: Islander) {
+  live eyes = eye_color(game.world, who)
+
+  <g
+    class="islander"
+    role="img"
+    aria-label="{name_of(who)}, {@eyes.name} eyes"
+    transform="translate({spot(game.population, who).svg()})"
+  >
+    <Figure person={person(who)} eyes={@eyes}/>
+  </g>
 }

@@ -27,12 +27,14 @@ fn shadow(population: Population, plot: Plot) -> Text {
   "M{tail.toward(heading(population, plot), 40.0).svg()}L{tip.svg()}"
 }
 
-pub view SightLines(island: Island) {
+// The line that crosses `aim` stands out.
+pub view SightLines(island: Island, aim: Plot?) {
   <g aria-hidden="true">
     for plot in all_plots(island.population) key (plot.viewer, plot.hidden) {
       is_open = island.sees(plot.viewer, plot.hidden)
       <path
         class={if is_open { "sight" } else { "blocked" }}
+        class.lit={aim == plot}
         d={if is_open { arrow(island.population, plot) } else { shadow(island.population, plot) }}
         data-line="{name_of(plot.viewer)} to {name_of(plot.hidden)}"
       />

@@ -1,0 +1,55 @@
+// One press of the pointer on the map, from when it goes down until it's let go. It only collects
+// plots, and changes no garden until it's applied, so one that's interrupted can simply be dropped.
+import ./garden { Garden, Ground }
+import ./island { Islander, Plot }
+import ./layout { Point, islander_at, plot_at }
+
+// A fast pointer jumps, so the way between two of its positions is tried at this spacing.
+const step_length = 5.0
+
+// A press that strays no farther than this is a tap.
+const tap_slack = 18.0
+
+pub type Stroke {
+  ground: Ground,
+  pub readonly trail: List<Point>,
+  // The islander on whom it began. Then it touches only their plots, so that a line drawn from Ada
+  // to Bo hides Bo from Ada, and doesn't hide her from Bo too.
+  pub readonly owner: Islander?,
+  plots: List<Plot> = [],
+}
+
+pub fn Stroke.new(take ground: Ground, start: Point) -> Stroke {
+  var stroke = Stroke { owner: islander_at(ground.population, start), ground, trail: [start] }
+  stroke.touch(start)
+  stroke
+}
+
+pub fn Stroke.extend(edit self, to: Point) {
+  from = @trail[@trail.size - 1]
+  steps = (from.distance_to(to) / step_length).to_int_clamped(0, 1000)
+  for step in 1..=steps {
+    @touch(from.toward(from.angle_to(to), F64(step) * step_length))
+  }
+
+  @touch(to)
+  @trail.push(to)
+}
+
+fn Stroke.touch(edit self, point: Point) {
+  plot = plot_at(@ground.population, point) else return
+  if @owner is some(owner) and owner != plot.viewer { return }
+  if @ground.is_open(plot) and not @plots.has(plot) { @plots.push(plot) }
+}
+
+pub fn Stroke.is_tap(self) -> Bool {
+  @trail.all(point => point.distance_to(@trail[0]) <= tap_slack)
+}
+
+// A stroke that meets a hedge first cuts all that it touches, and any other plants.
+pub fn Stroke.applied_to(self, take garden: Garden) -> Garden {
+  first = @plots.first() else return garden
+  is_planting = not garden.planted.has(first)
+  for plot in @plots { garden.set(plot, is_planting) }
+  garden
+}

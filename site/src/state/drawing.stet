@@ -1,0 +1,51 @@
+// The pointer on the map.
+import ../rules/island { Plot }
+import ../rules/layout { Point, map_size, plot_at }
+import ../rules/stroke { Stroke }
+import ./game
+
+var current: Stroke? = none
+
+// A stroke follows the pointer that began it, and ignores any other finger.
+var pointer_id = 0
+
+// The plot that the pointer is over, or that has the keyboard's focus.
+pub var aim: Plot? = none
+
+// The garden as it would be if the pointer were let go now.
+pub live preview = if @current is some(it) { it.applied_to(game.garden) } else { game.garden }
+
+pub live trail: List<Point> = @current?.trail else []
+
+fn point_of(event: PointerEvent) -> Point {
+  Point { x: (event.x / event.width - 0.5) * map_size, y: (event.y / event.height - 0.5) * map_size }
+}
+
+pub fn press(event: PointerEvent) {
+  if event.button != 0 or (@current is not none and event.id != @pointer_id) { return }
+  @pointer_id = event.id
+  @current = Stroke(game.garden.ground, point_of(event))
+}
+
+pub fn move(event: PointerEvent) {
+  if edit @current is some(it) {
+    if event.id == @pointer_id { it.extend(point_of(event)) }
+  } else {
+    aim_at(plot_at(game.population, point_of(event)))
+  }
+}
+
+pub fn release(event: PointerEvent) {
+  if event.id != @pointer_id { return }
+  finished = @current.take() else return
+  if not finished.is_tap() {
+    game.replant(finished.applied_to(game.garden))
+    aim_at(none)
+  } else if plot_at(game.population, finished.trail[0]) is some(plot) {
+    game.toggle(plot)
+  }
+}
+
+pub fn cancel() { @current = none }
+
+pub fn aim_at(plot: Plot?) { @aim = plot }

@@ -1,0 +1,41 @@
+// The island that's being played, and the hedges that are on it.
+import extra/undo
+import widgets/toasts
+
+import ../rules/almanac { levels }
+import ../rules/forecast { Forecast }
+import ../rules/garden { Garden }
+import ../rules/island { Plot, World }
+
+pub var puzzle = levels[0].puzzle()
+pub var garden = Garden(@puzzle.answer.ground, [])
+pub var world: World = @puzzle.worlds[0]
+var history = undo.History<Garden>.new()
+
+pub live population = @garden.ground.population
+pub live outcome = Forecast(@garden.island())
+pub live can_undo = @history.can_undo()
+pub live can_redo = @history.can_redo()
+
+pub fn replant(take next: Garden) {
+  if next == @garden { return }
+  @history.record(replace(edit @garden, next))
+}
+
+pub fn toggle(plot: Plot) {
+  match @garden.growth(plot) {
+    :rocks => toasts.show("Nothing grows on rocks.")
+    :old_hedge => toasts.show("The old yews can’t be cut.")
+    :bare | :hedge => {
+      var next = @garden
+      next.set(plot, not next.planted.has(plot))
+      replant(next)
+    }
+  }
+}
+
+pub fn clear() { replant(Garden(@garden.ground, [])) }
+
+pub fn step_back() { @history.undo(edit @garden) }
+
+pub fn step_forward() { @history.redo(edit @garden) }

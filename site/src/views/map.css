@@ -1,0 +1,24 @@
+svg {
+  display: block;
+  width: 100%;
+  overflow: visible;
+  cursor: crosshair;
+  touch-action: none;
+  user-select: none;
+  -webkit-user-select: none;
+  -webkit-tap-highlight-color: transparent;
+}
+
+.aiming, .islander { cursor: pointer }
+.plot, .islander { outline: none }
+.plot.aimed { --halo: #fff9 }
+.plot:focus-visible { --halo: white }
+
+.trail {
+  fill: none;
+  stroke: #1c6b3566;
+  stroke-width: 12;
+  stroke-linecap: round;
+  stroke-linejoin: round;
+  pointer-events: none;
+}

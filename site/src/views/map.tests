@@ -1,0 +1,75 @@
+import test_tabs { css, open_blank_tab, open_tab }
+
+import ../playing { count_hedges, draw, is_hedged, move_to, toggle }
+import ../rules/layout { on_plot }
+
+with test_tabs
+
+const bo_from_ada = on_plot(3, Plot { viewer: 0, hidden: 1 }, 0.0)
+const cy_from_ada = on_plot(3, Plot { viewer: 0, hidden: 2 }, 0.0)
+
+test "a hedge closes one line of sight, and leaves the opposite one open" {
+  tab = open_tab("/")
+  expect tab.count(css(".sight")) == 6
+  toggle(tab, "Bo from Ada")
+  expect tab.count(css(".sight")) == 5
+  expect tab.attribute(css(".blocked"), "data-line") == "Ada to Bo"
+  expect tab.texts(css(".caption")) == ["This hedge hides Bo from Ada."]
+}
+
+test "a click plants a hedge, and another cuts it" {
+  tab = open_tab("/")
+  move_to(tab, bo_from_ada)
+  expect tab.texts(css(".caption")) == ["A hedge here would hide Bo from Ada."]
+  draw(tab, [bo_from_ada])
+  expect is_hedged(tab, "Bo from Ada") and count_hedges(tab) == 1
+  draw(tab, [bo_from_ada])
+  expect count_hedges(tab) == 0
+}
+
+test "a stroke over two plots is one step to undo, and so is cutting everything" {
+  tab = open_tab("/")
+  expect tab.is_disabled("Undo")
+  draw(tab, [bo_from_ada, cy_from_ada])
+  expect is_hedged(tab, "Bo from Ada") and is_hedged(tab, "Cy from Ada")
+  tab.click("Undo")
+  expect count_hedges(tab) == 0 and tab.is_disabled("Undo")
+  tab.click("Redo")
+  tab.click("Cut all hedges")
+  expect count_hedges(tab) == 0
+  tab.click("Undo")
+  expect count_hedges(tab) == 2
+}
+
+test "a line from one islander to another hides the second from the first" {
+  tab = open_tab("/")
+  draw(tab, [spot(3, 2), spot(3, 1)])
+  expect is_hedged(tab, "Bo from Cy") and count_hedges(tab) == 1
+}
+
+test "a finger can tap and draw" {
+  tab = open_blank_tab()
+  tab.add_touch_screen()
+  tab.resize(390, 800)
+  tab.visit("/")
+  tab.tap("Hide Ada from Bo")
+  expect is_hedged(tab, "Ada from Bo")
+
+  tab.finger_down(css("#map"), bo_from_ada.x, bo_from_ada.y)
+  tab.finger_move(css("#map"), cy_from_ada.x, cy_from_ada.y)
+  tab.finger_up()
+  expect count_hedges(tab) == 3
+}
+
+test "a second finger is ignored, and a stroke that's interrupted plants nothing" {
+  tab = open_blank_tab()
+  tab.add_touch_screen()
+  tab.visit("/")
+  tab.finger_down(css("#map"), bo_from_ada.x, bo_from_ada.y)
+  tab.finger_down(css("#map"), cy_from_ada.x, cy_from_ada.y, finger: 2)
+  tab.finger_move(css("#map"), cy_from_ada.x + 2.0, cy_from_ada.y, finger: 2)
+  tab.finger_up(finger: 2)
+  expect is_hedged(tab, "Bo from Ada") and count_hedges(tab) == 1
+  tab.cancel_touch()
+  expect count_hedges(tab) == 0 and tab.is_disabled("Undo")
+}

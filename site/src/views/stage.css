@@ -1,0 +1,8 @@
+.stage { color: white }
+
+/* The map is square, and this leaves room for the top bar and the caption. */
+.frame { position: relative; width: min(100%, max(22rem, 100dvh - 8.5rem)); margin-inline: auto }
+
+.tools { position: absolute; top: 0; right: 0; display: flex; gap: .25rem }
+
+.caption { min-height: 3em; margin: .5rem 0 0; text-align: center; text-wrap: balance; font-size: 1.05rem }

@@ -1,0 +1,48 @@
+// The map, with the tools and the caption that go round it.
+import icons { Icon }
+
+import ../rules/cast { name_of }
+import ../rules/island { Plot }
+import ../state/drawing
+import ../state/game
+import ./map { IslandMap }
+
+fn describe_plot(plot: Plot) -> Text {
+  (viewer, hidden) = (name_of(plot.viewer), name_of(plot.hidden))
+  match game.garden.growth(plot) {
+    :bare => "A hedge here would hide {hidden} from {viewer}."
+    :hedge => "This hedge hides {hidden} from {viewer}."
+    :old_hedge => "These old yews hide {hidden} from {viewer}, and can’t be cut."
+    :rocks => "Nothing grows here, so {viewer} will always see {hidden}."
+  }
+}
+
+pub view Stage() {
+  <section class="stage" aria-label="Map">
+    <div class="frame">
+      <IslandMap/>
+      <Tools/>
+    </div>
+    <p class="caption">
+      if drawing.aim is some(plot) {
+        {describe_plot(plot)}
+      } else {
+        "Draw across the soil in front of someone to block their view."
+      }
+    </p>
+  </section>
+}
+
+view Tools() {
+  <div class="tools">
+    <button class="icon on-sea" aria-label="Undo" data-tip="Undo" disabled={not game.can_undo} on.click={game.step_back()}>
+      <Icon name={icons.undo_2}/>
+    </button>
+    <button class="icon on-sea" aria-label="Redo" data-tip="Redo" disabled={not game.can_redo} on.click={game.step_forward()}>
+      <Icon name={icons.redo_2}/>
+    </button>
+    <button class="icon on-sea" aria-label="Cut all hedges" data-tip="Cut all hedges" disabled={game.garden.planted.is_empty()} on.click={game.clear()}>
+      <Icon name={icons.scissors}/>
+    </button>
+  </div>
+}
