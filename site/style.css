@@ -12,6 +12,9 @@
   --blue: #7cc8ff;
   --brown: #7a4520;
   --gold: #f5b92e;
+  --right: #1f7a45;
+  --wrong: #bf3b26;
+  --night: #3b3f7a;
   --sunset: 900ms;
 }
 
@@ -23,10 +26,48 @@
   --soil: #c2a36b;
 
   min-height: 100dvh;
+  overflow: clip;
   background: radial-gradient(circle at 50% 52%, #7ff0e055, transparent 70%) var(--sea);
   color: var(--ink);
   transition: background-color var(--sunset);
 }
+
+.game.evening {
+  --sea: #2c2f66;
+  --sand: #dcb49c;
+  --grass: #6a9c72;
+  --palm: #356f5c;
+  --soil: #9c8670;
+}
+
+main {
+  display: grid;
+  grid-template-columns: 22rem minmax(0, 1fr);
+  align-items: start;
+  gap: 1rem;
+  max-width: 112rem;
+  margin-inline: auto;
+  padding: 0 1rem;
+}
+
+.paper {
+  display: grid;
+  grid-template-columns: minmax(0, 1fr);
+  gap: .8rem;
+  padding: 1.1rem;
+  border-radius: 18px;
+  background: var(--paper);
+  box-shadow: 0 8px 28px #04283a40;
+}
+
+.paper :is(h2, h3, p) { margin: 0 }
+.paper h2 { font-size: 1.6rem; line-height: 1.1 }
+.paper h3 { font-size: 1.2rem }
+
+.eyes-blue { background: var(--blue); color: var(--ink) }
+.eyes-brown { background: var(--brown); color: white }
+
+@keyframes pop { from { scale: 0 } 70% { scale: 1.2 } }
 
 /* A button that sits on the water, and not on a card. */
 .on-sea { border-color: transparent; background: #04283a59; color: white; box-shadow: none }

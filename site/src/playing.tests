@@ -1,5 +1,5 @@
 // The steps and readings that the page tests share.
-import test_tabs { BrowserTab, css }
+import test_tabs { BrowserTab, css, wait }
 
 import ./rules/layout { Point }
 
@@ -17,4 +17,23 @@ pub fn draw(tab: BrowserTab, points: [Point]) {
   tab.pointer_down()
   for point in points[1..] { move_to(tab, point) }
   tab.pointer_up()
+}
+
+pub fn let_days_pass(tab: BrowserTab) {
+  tab.click("Let the days pass")
+  wait(7s)
+}
+
+// Reads the column of each row's "wanted" or "heard" mark in the chart, as in "2-3". A dash is the
+// column for never, and a question mark is a row that has no such mark.
+pub fn charted(tab: BrowserTab, mark: Str) -> Text {
+  headings = tab.texts(css(".chart .day"))
+  List.filled_by(tab.count(css(".chart tbody tr")), row => {
+    for column, heading in headings {
+      cell = ".chart tbody tr:nth-of-type({row + 1}) td:nth-of-type({column + 1})"
+      if tab.count(css("{cell} .{mark}")) == 1 { return heading.replace("Never", "-") }
+    }
+
+    "?"
+  }).join("")
 }

@@ -43,6 +43,12 @@ pub fn spot(population: Population, who: Islander) -> Point {
   center.toward(bearing(population, who), ring_radius)
 }
 
+// Where an islander's words go, from their spot: above or below, whichever is clear of their plots.
+pub fn speech_offset(population: Population, who: Islander) -> Point {
+  outward = bearing(population, who)
+  Point { x: outward.cos() * 64.0, y: if outward.sin() < 0.0 { -88.0 } else { 88.0 } }
+}
+
 // The direction in which a plot's viewer looks across it.
 pub fn heading(population: Population, plot: Plot) -> F64 {
   spot(population, plot.viewer).angle_to(spot(population, plot.hidden))

@@ -6,6 +6,7 @@ import ../rules/almanac { levels }
 import ../rules/forecast { Forecast }
 import ../rules/garden { Garden }
 import ../rules/island { Plot, World }
+import ./days
 
 pub var puzzle = levels[0].puzzle()
 pub var garden = Garden(@puzzle.answer.ground, [])
@@ -20,6 +21,7 @@ pub live can_redo = @history.can_redo()
 pub fn replant(take next: Garden) {
   if next == @garden { return }
   @history.record(replace(edit @garden, next))
+  days.rewind()
 }
 
 pub fn toggle(plot: Plot) {
@@ -36,6 +38,10 @@ pub fn toggle(plot: Plot) {
 
 pub fn clear() { replant(Garden(@garden.ground, [])) }
 
-pub fn step_back() { @history.undo(edit @garden) }
+pub fn step_back() {
+  if @history.undo(edit @garden) { days.rewind() }
+}
 
-pub fn step_forward() { @history.redo(edit @garden) }
+pub fn step_forward() {
+  if @history.redo(edit @garden) { days.rewind() }
+}

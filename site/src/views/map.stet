@@ -2,9 +2,11 @@
 // things. Each thing on it only hears the keyboard and screen readers.
 import ../rules/cast { name_of, person }
 import ../rules/island { Islander, Plot, all_plots, eye_color }
-import ../rules/layout { map_size, spot }
+import ../rules/layout { map_size, speech_offset, spot }
+import ../state/days
 import ../state/drawing
 import ../state/game
+import ./bell { HasRung, Ringing }
 import ./figure { Figure }
 import ./hedge { PlotArt }
 import ./scenery { Scenery }
@@ -56,6 +58,8 @@ view PlotControl(plot: Plot) {
 
 view Resident(who: Islander) {
   live eyes = eye_color(game.world, who)
+  live bell = game.outcome.bells[game.world][who]
+  live outward = speech_offset(game.population, who)
 
   <g
     class="islander"
@@ -64,5 +68,9 @@ view Resident(who: Islander) {
     transform="translate({spot(game.population, who).svg()})"
   >
     <Figure person={person(who)} eyes={@eyes}/>
+    if days.is_evening and @bell is some(evening) {
+      if evening == days.day { <Ringing color={@eyes} place={@outward}/> }
+      if evening < days.day { <HasRung evening={evening} place={@outward}/> }
+    }
   </g>
 }

@@ -6,3 +6,6 @@
 .tools { position: absolute; top: 0; right: 0; display: flex; gap: .25rem }
 
 .caption { min-height: 3em; margin: .5rem 0 0; text-align: center; text-wrap: balance; font-size: 1.05rem }
+
+.sky { position: absolute; top: 0; left: 0; display: flex; align-items: center; gap: .35em; margin: 0; font: 700 clamp(1.05rem, 2vw, 1.5rem) var(--font-heading); pointer-events: none }
+.sky :global(svg) { color: #ffe08a }

@@ -3,6 +3,7 @@ import icons { Icon }
 
 import ../rules/cast { name_of }
 import ../rules/island { Plot }
+import ../state/days
 import ../state/drawing
 import ../state/game
 import ./map { IslandMap }
@@ -21,6 +22,7 @@ pub view Stage() {
   <section class="stage" aria-label="Map">
     <div class="frame">
       <IslandMap/>
+      <Sky/>
       <Tools/>
     </div>
     <p class="caption">
@@ -31,6 +33,19 @@ pub view Stage() {
       }
     </p>
   </section>
+}
+
+view Sky() {
+  <p class="sky">
+    <Icon name={if days.is_evening { icons.moon_star } else { icons.sun }}/>
+    if not days.is_evening {
+      "Day 1"
+    } else if days.day == days.ever_after {
+      "Ever after"
+    } else {
+      "Evening {days.day}"
+    }
+  </p>
 }
 
 view Tools() {

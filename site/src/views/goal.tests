@@ -1,0 +1,58 @@
+import test_tabs { css, open_tab, wait }
+
+import ../playing { charted, let_days_pass, toggle }
+
+with test_tabs
+
+test "the bells ring an evening at a time, on the map and in the chart" {
+  tab = open_tab("/")
+  expect charted(tab, "wanted") == "2-3"
+  toggle(tab, "Bo from Ada")
+  expect tab.texts(css(".tally > *")) == ["1 hedge", "Par 1"]
+
+  tab.click("Let the days pass")
+  expect tab.texts(css(".sky")) == ["Evening 1"]
+  expect charted(tab, "heard") == "???" and tab.count(css(".ringing")) == 0
+  wait(1200ms)
+  expect charted(tab, "heard") == "2??"
+  expect tab.texts(css(".islander[aria-label^=Ada] .ringing")) == ["Blue!"]
+  wait(1100ms)
+  expect tab.texts(css(".islander[aria-label^=Cy] .ringing")) == ["Brown!"]
+  expect tab.texts(css(".rung")) == ["2"] and tab.count(css(".verdict")) == 0
+  wait(1100ms)
+  expect charted(tab, "heard") == "2-3"
+  expect tab.is_visible("Right on schedule!") and tab.texts(css(".sky")) == ["Ever after"]
+}
+
+test "a wrong schedule is explained" {
+  tab = open_tab("/")
+  let_days_pass(tab)
+  expect charted(tab, "heard") == "122"
+  expect tab.is_visible("Ada rang on evening 1, but should ring on evening 2.")
+  toggle(tab, "Bo from Ada")
+  toggle(tab, "Ada from Bo")
+  let_days_pass(tab)
+  expect tab.is_visible("Ada never rang, but should ring on evening 2.")
+}
+
+test "changing a hedge while the days pass goes back to the first morning" {
+  tab = open_tab("/")
+  toggle(tab, "Bo from Ada")
+  tab.click("Let the days pass")
+  wait(1200ms)
+  if each(true, false) { toggle(tab, "Cy from Ada") } else { tab.click("Undo") }
+  wait(10s)
+  expect tab.texts(css(".sky")) == ["Day 1"]
+  expect charted(tab, "heard") == "???" and tab.count(css(".verdict")) == 0
+}
+
+test "choosing an evening stops the days there, and they can be skipped" {
+  tab = open_tab("/")
+  tab.click("Let the days pass")
+  tab.click("Evening 1")
+  wait(10s)
+  expect charted(tab, "heard") == "1??"
+  tab.click("Let the days pass")
+  tab.click("Skip to the end")
+  expect tab.is_visible("Not quite")
+}
