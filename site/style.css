@@ -4,7 +4,8 @@
 
 :root {
   --radius: 12px;
-  --font-heading: "Iowan Old Style", "Palatino Linotype", Palatino, Georgia, serif;
+  --font-size: 15px;
+  --serif: "Iowan Old Style", "Palatino Linotype", Palatino, Georgia, serif;
 
   --ink: #23283a;
   --paper: #fffaf0;
@@ -40,15 +41,27 @@
   --soil: #9c8670;
 }
 
+.game.dreaming { --sea: #6b4a9e; --sand: #ecd5ee; --grass: #93b7ab; --palm: #6a8fa5; --soil: #b09ab0 }
+
 main {
   display: grid;
-  grid-template-columns: 22rem minmax(0, 1fr);
+  grid-template-columns: 22rem minmax(0, 1fr) 20rem;
   align-items: start;
   gap: 1rem;
   max-width: 112rem;
   margin-inline: auto;
-  padding: 0 1rem;
+  padding: 0 1rem .5rem;
 }
+
+@media (width < 1180px) {
+  main { grid-template-columns: 22rem minmax(0, 1fr) }
+}
+
+@media (width < 760px) {
+  main { grid-template-columns: minmax(0, 1fr); gap: .5rem; padding-inline: .5rem }
+}
+
+h1, h2, h3 { font-family: var(--serif); letter-spacing: 0 }
 
 .paper {
   display: grid;

@@ -2,14 +2,18 @@ import widgets/toasts
 import widgets/tooltips
 
 import ./state/days
+import ./state/mind
 import ./views/goal { GoalCard }
+import ./views/notebook { Notebook }
+import ./views/primer { Primer }
 import ./views/stage { Stage }
 
 view Page() {
-  <div class="game light" class.evening={days.is_evening}>
+  <div class="game light" class.evening={days.is_evening} class.dreaming={mind.is_dreaming}>
     <main>
       <GoalCard/>
       <Stage/>
+      if mind.chosen is not none or mind.is_dreaming { <Notebook/> } else { <Primer/> }
     </main>
     <toasts.ToastList/>
     <tooltips.Tooltips/>

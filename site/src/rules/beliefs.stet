@@ -59,6 +59,12 @@ pub fn Beliefs.with_eyes(self, who: Islander, color: Color) -> List<World> {
   @possible.filter(world => eye_color(world, who) == color)
 }
 
+// The color of someone's eyes, if every possibility agrees on it.
+pub fn Beliefs.known_color(self, who: Islander) -> Color? {
+  color = eye_color(try @possible.first(), who)
+  if @possible.all(world => eye_color(world, who) == color) { color } else { none }
+}
+
 // The earliest difference, before `day`, between the bells heard and those a possibility expects.
 fn first_clue(heard: [Int?], expected: [Int?], day: Int) -> Clue? {
   require heard.size == expected.size and heard.size <= 6

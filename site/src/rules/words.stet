@@ -1,9 +1,56 @@
 // Sentences that tell the player what happened.
+import ./beliefs { Clue }
 import ./cast { name_of }
+import ./forecast { Forecast }
+import ./island { Island, Islander, Population, World, eye_color }
 import ./puzzle { Miss }
 
 pub fn describe_miss(miss: Miss) -> Text {
   did = if miss.heard is some(evening) { "rang on evening {evening}" } else { "never rang" }
   should = if miss.wanted is some(evening) { "ring on evening {evening}" } else { "never ring" }
   "{name_of(miss.who)} {did}, but should {should}."
+}
+
+pub fn describe_world(population: Population, world: World) -> Text {
+  blue = names_where(population, who => eye_color(world, who) == :blue)
+  if blue.size == population { return "everyone has blue eyes" }
+  "only {list_of(blue, "and")} {if blue.size == 1 { "has" } else { "have" }} blue eyes"
+}
+
+pub fn describe_clue(clue: Clue) -> Text {
+  (name, evening) = (name_of(clue.ringer), clue.evening)
+  if clue.did_ring { return "{name} wouldn’t have rung on evening {evening}, but did." }
+  "{name} would have rung on evening {evening}, but didn’t."
+}
+
+pub fn describe_sight(island: Island, viewer: Islander) -> Text {
+  seen = names_where(island.population, who => island.sees(viewer, who))
+  hidden = names_where(island.population, who => who != viewer and not island.sees(viewer, who))
+  if hidden.is_empty() { return "I can see everyone else." }
+  if seen.is_empty() { return "I can’t see anyone." }
+  "I can see {list_of(seen, "and")}, but not {list_of(hidden, "or")}."
+}
+
+pub fn describe_certainty(forecast: Forecast, world: World, who: Islander, day: Int) -> Text {
+  color = eye_color(world, who).name
+  match forecast.bells[world][who] {
+    some(evening) if evening == day => "My eyes must be {color}, so I ring tonight!"
+    some(evening) if evening < day => "My eyes are {color}. I rang on evening {evening}."
+    none if day > forecast.island.population => "I’ll never know my color."
+    else => "My eyes could still be either color."
+  }
+}
+
+fn names_where(population: Population, is_included: fn(Islander) -> Bool) -> List<Text> {
+  var names = List<Text>()
+  for who in 0..population {
+    if is_included(who) { names.push(name_of(who)) }
+  }
+
+  names
+}
+
+fn list_of(names: [Text], conjunction: Str) -> Text {
+  if names.size < 2 { return names.join("") }
+  "{names[..names.size - 1].join(", ")} {conjunction} {names[names.size - 1]}"
 }

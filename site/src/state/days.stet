@@ -1,5 +1,6 @@
 // The passing of the days.
 import ./game
+import ./mind
 
 const evening_length = 1100ms
 const empty_evening_length = 350ms
@@ -25,6 +26,7 @@ pub fn go_to(next: Int) {
 // Goes back to the first morning, and forgets the bells.
 pub fn rewind() {
   play.stop()
+  mind.wake()
   @day = 1
   @heard = 0
 }
@@ -32,6 +34,7 @@ pub fn rewind() {
 pub action play() {
   skip if running
 
+  mind.wake()
   for evening in 1..@ever_after {
     reach(evening)
     await sleep(if has_bells_from(evening) { evening_length } else { empty_evening_length })

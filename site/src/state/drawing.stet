@@ -3,6 +3,7 @@ import ../rules/island { Plot }
 import ../rules/layout { Point, map_size, plot_at }
 import ../rules/stroke { Stroke }
 import ./game
+import ./mind
 
 var current: Stroke? = none
 
@@ -41,6 +42,8 @@ pub fn release(event: PointerEvent) {
   if not finished.is_tap() {
     game.replant(finished.applied_to(game.garden))
     aim_at(none)
+  } else if finished.owner is some(who) {
+    mind.choose(who)
   } else if plot_at(game.population, finished.trail[0]) is some(plot) {
     game.toggle(plot)
   }

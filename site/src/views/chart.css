@@ -1,4 +1,4 @@
-.chart { display: table; width: 100%; table-layout: fixed; border-collapse: collapse }
+.chart { display: table; width: 100%; margin: 0; table-layout: fixed; border-collapse: collapse }
 tr, th, td { border: 0; padding: 0; background: none; text-align: center; vertical-align: middle }
 
 /* Each row has a line through it, like a stave. */

@@ -18,7 +18,7 @@ table fringe(person: Person) -> Str {
   :eli => "M-24-33q10-9 19-3v3zM24-33q-10-9-19-3v3zM-15 1q7-10 15-5q8-5 15 5q-9 2-15-1q-6 3-15 1z"
 }
 
-// `eyes` is none when they're drawn as they seem to someone who can't see them.
+// `eyes` is none when they're drawn as they seem to someone who doesn't know their color.
 pub view Figure(person: Person, eyes: Color?) {
   <ellipse class="shadow" cy="42" rx="34" ry="10"/>
   <path d={hair_behind(person)} fill={person.hair}/>

@@ -14,6 +14,11 @@ svg {
 .plot.aimed { --halo: #fff9 }
 .plot:focus-visible { --halo: white }
 
+.spotlight { fill: transparent; stroke-width: 4; transition: fill 150ms }
+.islander:hover .spotlight { fill: #fff5 }
+.islander[aria-pressed=true] .spotlight { fill: #fff7c4cc }
+.islander:focus-visible .spotlight { stroke: white }
+
 .trail {
   fill: none;
   stroke: #1c6b3566;

@@ -6,6 +6,7 @@ import ../rules/layout { map_size, speech_offset, spot }
 import ../state/days
 import ../state/drawing
 import ../state/game
+import ../state/mind
 import ./bell { HasRung, Ringing }
 import ./figure { Figure }
 import ./hedge { PlotArt }
@@ -26,7 +27,7 @@ pub view IslandMap() {
     on.pointerleave={drawing.aim_at(none)}
   >
     <Scenery population={game.population}/>
-    <SightLines island={drawing.preview.island()} aim={drawing.aim}/>
+    <SightLines island={drawing.preview.island()} aim={drawing.aim} viewer={mind.chosen}/>
     for plot in all_plots(game.population) key (plot.viewer, plot.hidden) {
       <PlotControl plot={plot}/>
     }
@@ -57,17 +58,24 @@ view PlotControl(plot: Plot) {
 }
 
 view Resident(who: Islander) {
-  live eyes = eye_color(game.world, who)
-  live bell = game.outcome.bells[game.world][who]
+  live eyes = eye_color(mind.world, who)
+  live known_eyes = if mind.beliefs is some(beliefs) { beliefs.known_color(who) } else { some(@eyes) }
+  live bell = game.outcome.bells[mind.world][who]
   live outward = speech_offset(game.population, who)
 
   <g
     class="islander"
-    role="img"
+    role="button"
+    tabindex="0"
+    aria-pressed={mind.chosen == who}
     aria-label="{name_of(who)}, {@eyes.name} eyes"
     transform="translate({spot(game.population, who).svg()})"
+    on.click={if event.click_count == 0 { mind.choose(who) }}
+    on.keydown.enter={mind.choose(who)}
+    on.keydown.space.prevent={mind.choose(who)}
   >
-    <Figure person={person(who)} eyes={@eyes}/>
+    <circle class="spotlight" r="66"/>
+    <Figure person={person(who)} eyes={@known_eyes}/>
     if days.is_evening and @bell is some(evening) {
       if evening == days.day { <Ringing color={@eyes} place={@outward}/> }
       if evening < days.day { <HasRung evening={evening} place={@outward}/> }

@@ -33,7 +33,7 @@ pub view Scenery(population: Population) {
       </g>
     }
     <g transform="translate(318 330)"><Boat/></g>
-    <path class="waves" d="M-360 310q9-9 18 0t18 0t18 0M-320 345q9-9 18 0t18 0M290-335q9-9 18 0t18 0t18 0"/>
+    <path class="waves" d="M-360 310q9-9 18 0t18 0t18 0M-320 345q9-9 18 0t18 0M300-285q9-9 18 0t18 0t18 0"/>
   </g>
 }
 

@@ -2,7 +2,7 @@
 import math { pi }
 
 import ../rules/cast { name_of }
-import ../rules/island { Island, Plot, Population, all_plots }
+import ../rules/island { Island, Islander, Plot, Population, all_plots }
 import ../rules/layout { Point, heading, spot }
 
 // The two ends of the line from a plot's viewer to the islander beyond it.
@@ -27,14 +27,14 @@ fn shadow(population: Population, plot: Plot) -> Text {
   "M{tail.toward(heading(population, plot), 40.0).svg()}L{tip.svg()}"
 }
 
-// The line that crosses `aim` stands out.
-pub view SightLines(island: Island, aim: Plot?) {
-  <g aria-hidden="true">
+// The line that crosses `aim` stands out, and so do all those of `viewer`.
+pub view SightLines(island: Island, aim: Plot?, viewer: Islander?) {
+  <g aria-hidden="true" class.has-viewer={viewer is not none}>
     for plot in all_plots(island.population) key (plot.viewer, plot.hidden) {
       is_open = island.sees(plot.viewer, plot.hidden)
       <path
         class={if is_open { "sight" } else { "blocked" }}
-        class.lit={aim == plot}
+        class.lit={aim == plot or viewer == plot.viewer}
         d={if is_open { arrow(island.population, plot) } else { shadow(island.population, plot) }}
         data-line="{name_of(plot.viewer)} to {name_of(plot.hidden)}"
       />

@@ -7,5 +7,10 @@
 
 .caption { min-height: 3em; margin: .5rem 0 0; text-align: center; text-wrap: balance; font-size: 1.05rem }
 
-.sky { position: absolute; top: 0; left: 0; display: flex; align-items: center; gap: .35em; margin: 0; font: 700 clamp(1.05rem, 2vw, 1.5rem) var(--font-heading); pointer-events: none }
+.sky { position: absolute; top: 0; left: 0; display: flex; align-items: center; gap: .35em; margin: 0; font: 700 clamp(1.05rem, 2vw, 1.5rem) var(--serif); pointer-events: none }
 .sky :global(svg) { color: #ffe08a }
+
+@media (width < 760px) {
+  .stage { order: -1 }
+  .caption { font-size: .92rem }
+}

@@ -6,6 +6,7 @@ import ../rules/island { Plot }
 import ../state/days
 import ../state/drawing
 import ../state/game
+import ../state/mind
 import ./map { IslandMap }
 
 fn describe_plot(plot: Plot) -> Text {
@@ -28,6 +29,10 @@ pub view Stage() {
     <p class="caption">
       if drawing.aim is some(plot) {
         {describe_plot(plot)}
+      } else if mind.daydreams.last() is some(daydream) {
+        "You’re inside {name_of(daydream.dreamer)}’s imagination."
+      } else if mind.chosen is some(who) {
+        "This is the island as {name_of(who)} knows it."
       } else {
         "Draw across the soil in front of someone to block their view."
       }

@@ -1,0 +1,12 @@
+.primer { padding: 1.1rem; border-radius: 18px; background: #04283a59; color: #eaf7fa }
+
+h2 { margin: 0 0 .9rem; font-size: 1.35rem; color: white }
+ul { display: grid; gap: .85rem; margin: 0; padding: 0 }
+li { display: grid; grid-template-columns: 1.3rem 1fr; gap: .65rem }
+li :global(svg) { width: 1.3rem; height: 1.3rem; color: #ffe08a }
+p { margin: 0 }
+strong { color: white }
+
+@media (width < 1180px) {
+  .primer { grid-column: 1 / -1 }
+}
