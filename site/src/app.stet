@@ -7,9 +7,11 @@ import ./views/goal { GoalCard }
 import ./views/notebook { Notebook }
 import ./views/primer { Primer }
 import ./views/stage { Stage }
+import ./views/top_bar { TopBar }
 
 view Page() {
   <div class="game light" class.evening={days.is_evening} class.dreaming={mind.is_dreaming}>
+    <TopBar/>
     <main>
       <GoalCard/>
       <Stage/>

@@ -24,6 +24,10 @@ pub fn Puzzle.new(take worlds: List<World>, take answer: Garden) -> Puzzle {
 // The number of hedges that's known to be enough.
 pub fn Puzzle.par(self) -> Int { @answer.planted.size }
 
+pub fn Puzzle.rumor_number(self, world: World) -> Int {
+  1 + (@worlds.find(world) else panic("that world isn't in this puzzle"))
+}
+
 // A bell that doesn't ring when it's wanted.
 pub data Miss { world: World, who: Islander, wanted: Int?, heard: Int? }
 

@@ -49,6 +49,9 @@ pub fn release(event: PointerEvent) {
   }
 }
 
-pub fn cancel() { @current = none }
+pub fn cancel() {
+  @current = none
+  @aim = none
+}
 
 pub fn aim_at(plot: Plot?) { @aim = plot }

@@ -6,7 +6,10 @@ import ../rules/almanac { levels }
 import ../rules/forecast { Forecast }
 import ../rules/garden { Garden }
 import ../rules/island { Plot, World }
+import ../rules/puzzle { Puzzle }
 import ./days
+import ./drawing
+import ./mind
 
 pub var puzzle = levels[0].puzzle()
 pub var garden = Garden(@puzzle.answer.ground, [])
@@ -15,8 +18,25 @@ var history = undo.History<Garden>.new()
 
 pub live population = @garden.ground.population
 pub live outcome = Forecast(@garden.island())
+pub live miss = @puzzle.first_miss(@outcome)
+pub live is_won = days.is_over and @miss is none
 pub live can_undo = @history.can_undo()
 pub live can_redo = @history.can_redo()
+
+pub fn begin(take next: Puzzle) {
+  @garden = Garden(next.answer.ground, [])
+  @world = next.worlds[0]
+  @puzzle = next
+  @history.clear()
+  drawing.cancel()
+  mind.close()
+  days.rewind()
+}
+
+pub fn show_world(next: World) {
+  @world = next
+  mind.wake()
+}
 
 pub fn replant(take next: Garden) {
   if next == @garden { return }

@@ -1,6 +1,7 @@
 // Whose thoughts are being read, and which of their possibilities the player has stepped into.
 import ../rules/beliefs { Beliefs, RuledOut, beliefs_of }
 import ../rules/island { Islander, World }
+import ../rules/puzzle { Miss }
 import ./days
 import ./game
 
@@ -19,6 +20,13 @@ pub live beliefs: Beliefs? = @chosen.map(who => beliefs_of(game.outcome, @world,
 
 // Choosing the same islander again closes their notebook.
 pub fn choose(who: Islander) { @chosen = if @chosen == who { none } else { some(who) } }
+
+// Opens the beliefs of someone whose bell was wrong, on the day when it first went wrong.
+pub fn question(miss: Miss) {
+  game.show_world(miss.world)
+  @chosen = miss.who
+  days.go_to(min(miss.wanted else days.ever_after, miss.heard else days.ever_after))
+}
 
 pub fn imagine(possibility: World) {
   dreamer = @chosen.take() else return

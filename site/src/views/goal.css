@@ -8,8 +8,8 @@ header { display: grid; gap: .35rem }
 /* It stays in the page while it's empty, so that a screen reader hears it fill. */
 .outcome:not(:has(*)) { position: absolute }
 
-.verdict { display: grid; gap: .4rem; padding: .8rem .9rem; border-radius: 12px }
-.missed { background: #fde8e1 }
-.missed h3 { color: var(--wrong) }
-.solved { background: #e2f4d9 }
-.solved h3 { color: var(--right) }
+.region { font-size: .74rem; font-weight: 700; letter-spacing: .07em; text-transform: uppercase; color: var(--right) }
+
+details { margin: 0; padding: 0; border: 0 }
+summary { padding: 0; font-weight: 400; color: var(--muted-foreground) }
+details p { padding-top: .3rem }

@@ -1,19 +1,23 @@
 // The card that says what's wanted, lets the days pass, and says how it went.
 import icons { Icon }
 
-import ../rules/almanac { levels }
-import ../rules/words { describe_miss }
 import ../state/days
 import ../state/game
+import ../state/travel
 import ./chart { BellChart }
+import ./rumors { Rumors }
+import ./verdict { Verdict }
 
 pub view GoalCard() {
+  live signpost = travel.here.signpost()
+
   <section class="paper goal" aria-label="Goal">
     <header>
-      <h2>{levels[0].title}</h2>
-      <p>{levels[0].brief}</p>
+      <p class="region">{@signpost.region}</p>
+      <h2>{@signpost.title}</h2>
+      <p>{@signpost.brief}</p>
     </header>
-    <BellChart/>
+    if game.puzzle.worlds.size > 1 { <Rumors puzzle={game.puzzle}><BellChart/></Rumors> } else { <BellChart/> }
     <div class="controls">
       <p class="tally">
         <strong>{game.garden.planted.size.with_noun("hedge", "hedges")}</strong>
@@ -22,8 +26,11 @@ pub view GoalCard() {
       <PlayButton/>
     </div>
     <div class="outcome" role="status">
-      if days.is_over { <Verdict/> }
+      if days.is_over { <Verdict puzzle={game.puzzle}/> }
     </div>
+    if travel.here.as_level() is some(level) and not game.is_won {
+      <details key={level.title}><summary>"Need a hint?"</summary><p>{level.hint}</p></details>
+    }
   </section>
 }
 
@@ -39,12 +46,4 @@ view PlayButton() {
       <Icon name={icons.sunset}/>"Let the days pass"
     }
   </button>
-}
-
-view Verdict() {
-  if game.puzzle.first_miss(game.outcome) is some(miss) {
-    <div class="verdict missed"><h3>"Not quite"</h3><p>{describe_miss(miss)}</p></div>
-  } else {
-    <div class="verdict solved"><h3>"Right on schedule!"</h3></div>
-  }
 }

@@ -1,0 +1,5 @@
+.verdict { display: grid; gap: .4rem; padding: .8rem .9rem; border-radius: 12px }
+.missed { background: #fde8e1 }
+.missed h3 { color: var(--wrong) }
+.solved { background: #e2f4d9 }
+.solved h3 { color: var(--right) }

@@ -1,0 +1,64 @@
+import test_tabs { css, open_tab }
+
+import ../playing { charted, count_hedges, let_days_pass, toggle }
+
+with test_tabs
+
+test "solving a puzzle leads to the next, which starts afresh, and Back returns" {
+  tab = open_tab("/?island=2")
+  toggle(tab, "Ada from Bo")
+  tab.press_in("Cy, brown eyes", "enter")
+  let_days_pass(tab)
+  tab.click("Sail on")
+  expect tab.is_visible("Slow news") and charted(tab, "wanted") == "343-"
+  expect count_hedges(tab) == 0 and tab.is_disabled("Undo") and charted(tab, "heard") == "????"
+  expect tab.count(css(".notebook")) == 0
+  tab.back()
+  expect tab.is_visible("Left in the dark") and charted(tab, "wanted") == "-23"
+}
+
+test "the hedges have to suit every rumor" {
+  tab = open_tab("/?island=11")
+  expect tab.texts(css(".evenings span")).join("") == "–4–432–3"
+  toggle(tab, "Ada from Bo")
+  toggle(tab, "Cy from Bo")
+  let_days_pass(tab)
+  expect tab.texts(css(".rumors .right")) == ["Rumor 1"]
+  expect tab.texts(css(".rumors .wrong")) == ["Rumor 2"]
+  expect tab.is_visible("In rumor 2, Ada never rang, but should ring on evening 3.")
+
+  tab.click("Ask Ada why")
+  expect tab.is_visible("What Ada believes") and tab.texts(css(".sky")) == ["Evening 3"]
+  expect charted(tab, "wanted") == "32-3" and charted(tab, "heard") == "-3-4"
+
+  toggle(tab, "Ada from Bo")
+  toggle(tab, "Ada from Dot")
+  let_days_pass(tab)
+  expect tab.is_visible("Right on schedule!")
+}
+
+test "rocks and yews say why they can't be changed, and yews don't count as hedges" {
+  tab = open_tab("/?island=9")
+  toggle(tab, "Dot from Ada")
+  expect tab.is_visible("Nothing grows on rocks.")
+  toggle(tab, "Ada from Bo")
+  expect tab.is_visible("The old yews can’t be cut.")
+  expect count_hedges(tab) == 3 and tab.texts(css(".tally > *")) == ["0 hedges", "Par 2"]
+}
+
+test "leaving a large island in the middle of things leaves nothing behind" {
+  tab = open_tab("/?island=15")
+  tab.click(css(".rumors [role=tab]:last-of-type"))
+  tab.press_in("Fay, brown eyes", "enter")
+  tab.click("Need a hint?")
+  tab.click("Let the days pass")
+  tab.click("Next puzzle")
+  expect tab.is_visible("Gossip") and tab.texts(css(".sky")) == ["Day 1"]
+  expect tab.count(css("details[open]")) == 0 and charted(tab, "wanted") == "--544"
+}
+
+test "a bad link says so" {
+  tab = open_tab("/?island={each("0", "21", "atlantis")}")
+  expect tab.is_visible("That link doesn’t lead to an island, so here’s another.")
+  expect tab.is_visible("A little doubt")
+}
