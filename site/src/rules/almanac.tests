@@ -5,7 +5,7 @@ import ./puzzle { Puzzle }
 test "each level's answer can be planted in full, and solves it" {
   level = levels[each(0..levels.size)]
   puzzle = level.puzzle()
-  expect puzzle.par() == level.answer.words().list().size
+  expect puzzle.par() == level.par()
   expect puzzle.is_solved_by(puzzle.answer)
 }
 

@@ -1,4 +1,5 @@
 // Who lives on an island, what eyes they might have, and who can see whom.
+import json { Json }
 
 pub type Population = Int where 2 <= it <= 6
 
@@ -14,6 +15,7 @@ pub type Color = blue | brown
 // A place for a hedge. It's in front of `viewer`, and a hedge there blocks only their view of
 // `hidden`, who can still see them.
 pub data Plot { viewer: Islander, hidden: Islander }
+pub Plot is Json
 
 pub data Island { population: Population, hedges: List<Plot> }
 

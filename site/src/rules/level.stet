@@ -31,6 +31,8 @@ pub fn Level.puzzle(self) -> Puzzle {
   Puzzle(@blue.words().list().map(word => read_world(word)), Garden(ground, read_plots(@answer)))
 }
 
+pub fn Level.par(self) -> Int { read_plots(@answer).size }
+
 fn read_islander(initial: u8) -> Islander { Int(initial - 'A') }
 
 fn read_world(word: [u8]) -> World { word.sum(initial => 1 << read_islander(initial)) }

@@ -10,6 +10,8 @@ import ../rules/puzzle { Puzzle }
 import ./days
 import ./drawing
 import ./mind
+import ./saved
+import ./travel
 
 pub var puzzle = levels[0].puzzle()
 pub var garden = Garden(@puzzle.answer.ground, [])
@@ -23,8 +25,14 @@ pub live is_won = days.is_over and @miss is none
 pub live can_undo = @history.can_undo()
 pub live can_redo = @history.can_redo()
 
-pub fn begin(take next: Puzzle) {
-  @garden = Garden(next.answer.ground, [])
+task record_win {
+  run while @is_won
+
+  saved.record_win(travel.here, @garden.planted.size)
+}
+
+pub fn begin(take next: Puzzle, planted: [Plot]) {
+  @garden = Garden(next.answer.ground, planted)
   @world = next.worlds[0]
   @puzzle = next
   @history.clear()
@@ -41,7 +49,12 @@ pub fn show_world(next: World) {
 pub fn replant(take next: Garden) {
   if next == @garden { return }
   @history.record(replace(edit @garden, next))
+  after_change()
+}
+
+fn after_change() {
   days.rewind()
+  saved.keep_draft(travel.here, @garden.planted)
 }
 
 pub fn toggle(plot: Plot) {
@@ -59,9 +72,9 @@ pub fn toggle(plot: Plot) {
 pub fn clear() { replant(Garden(@garden.ground, [])) }
 
 pub fn step_back() {
-  if @history.undo(edit @garden) { days.rewind() }
+  if @history.undo(edit @garden) { after_change() }
 }
 
 pub fn step_forward() {
-  if @history.redo(edit @garden) { days.rewind() }
+  if @history.redo(edit @garden) { after_change() }
 }

@@ -4,22 +4,27 @@ import widgets/toasts
 
 import ../rules/place { LevelNumber, Place }
 import ./game
+import ./saved
 
 live slug = router.query("island")
 
 pub var here: Place = destination()
 
-fn destination() -> Place { Place.read(@slug else "") else :level(1) }
+// An address that names no island leads to the first level that isn't solved.
+fn destination() -> Place {
+  Place.read(@slug else "") else :level((saved.awards.find(:unsolved) else 0) + 1)
+}
 
 task follow_address {
   restart on @slug
 
-  if @slug is some(slug) and Place.read(slug) is none {
-    toasts.show("That link doesn’t lead to an island, so here’s another.")
-  }
-
   @here = destination()
-  game.begin(@here.puzzle())
+  game.begin(@here.puzzle(), saved.draft_for(@here))
+  if Place.read(@slug else "") is not none { return }
+  if @slug is not none { toasts.show("That link doesn’t lead to an island, so here’s another.") }
+
+  // The address has to name this island, or Back would lead elsewhere once it's solved.
+  router.replace(link_to(@here))
 }
 
 pub fn link_to(place: Place) -> Href { "?island={place.slug()}" }

@@ -3,3 +3,6 @@
 .missed h3 { color: var(--wrong) }
 .solved { background: #e2f4d9 }
 .solved h3 { color: var(--right) }
+
+h3 { display: flex; align-items: center; justify-content: space-between }
+h3 :global(svg) { fill: var(--gold); color: #8a6206 }

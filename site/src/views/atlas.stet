@@ -1,0 +1,55 @@
+// The dialog that lists every island.
+import icons { Icon }
+import widgets/dialog
+
+import ../rules/almanac { levels }
+import ../rules/level { Chapter }
+import ../rules/place { LevelNumber }
+import ../state/saved
+import ../state/travel
+
+pub view Atlas(on.close) {
+  <dialog.Dialog class="atlas" aria-label="All islands" on.close={on.close()}>
+    <header>
+      <h2>"The archipelago"</h2>
+      <p class="muted score">
+        "{saved.awards.count(it => it != :unsolved)} of {levels.size} solved, "
+        {saved.awards.count(it => it == :star).with_noun("star", "stars")}
+      </p>
+      <button class="icon ghost" aria-label="Close" on.click={on.close()}>
+        <Icon name={icons.x}/>
+      </button>
+    </header>
+    for chapter in Chapter.all {
+      <section>
+        <h3>{chapter.title}</h3>
+        <div class="tiles">
+          for i, level in levels key i {
+            if level.chapter == chapter { <LevelTile number={i + 1} on.go={on.close()}/> }
+          }
+        </div>
+      </section>
+    }
+  </dialog.Dialog>
+}
+
+view LevelTile(number: LevelNumber, on.go) {
+  live title = levels[number - 1].title
+  live award = saved.awards[number - 1]
+
+  <a
+    class="tile {@award.name}"
+    href={travel.link_to(:level(number))}
+    aria-label="{@title}, {@award.label}"
+    aria-current={if travel.here == :level(number) { "page" }}
+    on.click={on.go()}
+  >
+    <strong>
+      "{number}"
+      if @award != :unsolved {
+        <Icon name={if @award == :star { icons.star } else { icons.check }}/>
+      }
+    </strong>
+    {@title}
+  </a>
+}

@@ -1,0 +1,73 @@
+import test_tabs { css, open_tab }
+
+import ../playing { count_hedges, is_hedged, let_days_pass, toggle }
+import ../rules/cast { name_of }
+
+with test_tabs
+
+test "a star needs par, and isn't lost by doing worse later" {
+  tab = open_tab("/")
+  toggle(tab, "Bo from Ada")
+  toggle(tab, "Bo from Cy")
+  let_days_pass(tab)
+  expect tab.is_visible("For a star, do it with 1 hedge.")
+  tab.click("All islands")
+  expect tab.texts(css(".score")) == ["1 of 20 solved, 0 stars"]
+  tab.click("Close")
+
+  for _ in 0..2 {
+    toggle(tab, "Bo from Cy")
+    let_days_pass(tab)
+  }
+
+  tab.click("All islands")
+  expect tab.texts(css(".score")) == ["1 of 20 solved, 1 star"]
+  expect tab.texts(css(".tile.star strong")) == ["1"]
+}
+
+test "a wrong answer earns nothing" {
+  tab = open_tab("/")
+  let_days_pass(tab)
+  tab.click("All islands")
+  expect tab.texts(css(".score")) == ["0 of 20 solved, 0 stars"]
+}
+
+test "a new visit starts at the first puzzle that isn't solved" {
+  tab = open_tab("/")
+  toggle(tab, "Bo from Ada")
+  let_days_pass(tab)
+  expect tab.is_visible("A little doubt")
+  expect open_tab("/").is_visible("Left in the dark")
+
+  tab.click("Sail on")
+  tab.back()
+  expect tab.is_visible("A little doubt")
+}
+
+test "hedges outlast a reload and a trip to another island" {
+  tab = open_tab("/?island=3")
+  toggle(tab, "Dot from Bo")
+  tab.reload()
+  tab.click("All islands")
+  tab.click("Full choir, not solved")
+  expect count_hedges(tab) == 0 and tab.count(css("dialog")) == 0
+  tab.back()
+  expect is_hedged(tab, "Dot from Bo") and count_hedges(tab) == 1
+}
+
+test "the whole game can be played through" {
+  set_time_limit(120s)
+  tab = open_tab("/")
+  for i, level in levels {
+    for plot in level.puzzle().answer.planted {
+      toggle(tab, "{name_of(plot.hidden)} from {name_of(plot.viewer)}")
+    }
+
+    tab.click("Never")
+    expect tab.is_visible(level.title) and tab.is_visible("Right on schedule!")
+    if i + 1 < levels.size { tab.click("Sail on") }
+  }
+
+  tab.click("All islands")
+  expect tab.texts(css(".score")) == ["20 of 20 solved, 20 stars"]
+}
