@@ -1,10 +1,16 @@
 // The steps and readings that the page tests share.
 import test_tabs { BrowserTab, css, wait }
 
+import ./rules/cast { name_of }
 import ./rules/layout { Point }
+import ./rules/puzzle { Puzzle }
 
 // Plants or cuts a hedge by the keyboard, as in `toggle(tab, "Bo from Ada")`.
 pub fn toggle(tab: BrowserTab, hides: Str) { tab.press_in("Hide {hides}", "enter") }
+
+pub fn plant_answer(tab: BrowserTab, puzzle: Puzzle) {
+  for plot in puzzle.answer.planted { toggle(tab, "{name_of(plot.hidden)} from {name_of(plot.viewer)}") }
+}
 
 pub fn is_hedged(tab: BrowserTab, hides: Str) -> Bool { tab.attribute("Hide {hides}", "aria-checked") == "true" }
 

@@ -2,19 +2,23 @@
 import ./almanac { levels }
 import ./level { Level }
 import ./puzzle { Puzzle }
+import ./voyage { Weather, discover }
 
 pub type LevelNumber = Int where 1 <= it <= levels.size
 
-pub type Place = level(LevelNumber)
+pub type Place = level(LevelNumber) | voyage(weather: Weather, seed: u32)
 
 pub fn Place.slug(self) -> Text {
   match self {
     :level(number) => "{number}"
+    :voyage(weather, seed) => "{weather.name}-{seed}"
   }
 }
 
 pub fn Place.read(slug: Str) -> Place? {
-  :level(try LevelNumber.of(try slug.to_int()))
+  (kind, some(digits)) = slug.cut('-') else return :level(try LevelNumber.of(try slug.to_int()))
+  number = try digits.to_int()
+  :voyage(try Weather.from_name(kind), try u32.of(number))
 }
 
 pub fn Place.as_level(self) -> Level? {
@@ -24,6 +28,7 @@ pub fn Place.as_level(self) -> Level? {
 pub fn Place.puzzle(self) -> Puzzle {
   match self {
     :level(number) => levels[number - 1].puzzle()
+    :voyage(weather, seed) => discover(weather, seed)
   }
 }
 
@@ -33,7 +38,16 @@ pub fn Place.signpost(self) -> Signpost {
   match self {
     :level(number) => {
       level = levels[number - 1]
-      Signpost { region: "{level.chapter.title} · {number} of {levels.size}", title: level.title, brief: level.brief }
+      Signpost {
+        region: "{level.chapter.title} · {number} of {levels.size}",
+        title: level.title,
+        brief: level.brief,
+      }
+    }
+    :voyage(weather, seed) => Signpost {
+      region: "Uncharted · {weather.title}",
+      title: "Island {seed}",
+      brief: "There’s no hint for this one, but there is a way to get the bells below.",
     }
   }
 }

@@ -3,6 +3,7 @@ import router
 import widgets/toasts
 
 import ../rules/place { LevelNumber, Place }
+import ../rules/voyage { Weather }
 import ./game
 import ./saved
 
@@ -34,3 +35,5 @@ pub fn neighbor(steps: Int) -> Place? {
   :level(number) = @here else return none
   :level(try LevelNumber.of(number + steps))
 }
+
+pub fn set_sail(weather: Weather) { router.push(link_to(:voyage(weather, u32(Random.below(100_000))))) }

@@ -30,3 +30,4 @@ h3 { margin: 0 0 .35rem; font-size: 1.1rem }
 .solved { background: #e2f4d9 }
 .star { background: #fff3cf }
 .star :global(svg) { fill: var(--gold); color: #8a6206 }
+.open-sea { background: #e3f3fb }

@@ -5,6 +5,7 @@ import widgets/dialog
 import ../rules/almanac { levels }
 import ../rules/level { Chapter }
 import ../rules/place { LevelNumber }
+import ../rules/voyage { Weather }
 import ../state/saved
 import ../state/travel
 
@@ -30,7 +31,29 @@ pub view Atlas(on.close) {
         </div>
       </section>
     }
+    <OpenSea on.go={on.close()}/>
   </dialog.Dialog>
+}
+
+view OpenSea(on.go) {
+  <section>
+    <h3>"Beyond the charts"</h3>
+    <div class="tiles">
+      for weather in Weather.all {
+        <button
+          class="plain tile open-sea"
+          on.click={
+            travel.set_sail(weather)
+            on.go()
+          }
+        >
+          <strong>{weather.title}<Icon name={icons.dices}/></strong>
+          "A new puzzle, "
+          if weather.rumors == 1 { "with rocks" } else { "{weather.rumors} rumors" }
+        </button>
+      }
+    </div>
+  </section>
 }
 
 view LevelTile(number: LevelNumber, on.go) {

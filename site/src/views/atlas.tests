@@ -1,7 +1,7 @@
 import test_tabs { css, open_tab }
 
-import ../playing { count_hedges, is_hedged, let_days_pass, toggle }
-import ../rules/cast { name_of }
+import ../playing { count_hedges, is_hedged, let_days_pass, plant_answer, toggle }
+import ../rules/place { Place }
 
 with test_tabs
 
@@ -59,10 +59,7 @@ test "the whole game can be played through" {
   set_time_limit(120s)
   tab = open_tab("/")
   for i, level in levels {
-    for plot in level.puzzle().answer.planted {
-      toggle(tab, "{name_of(plot.hidden)} from {name_of(plot.viewer)}")
-    }
-
+    plant_answer(tab, level.puzzle())
     tab.click("Never")
     expect tab.is_visible(level.title) and tab.is_visible("Right on schedule!")
     if i + 1 < levels.size { tab.click("Sail on") }
@@ -70,4 +67,19 @@ test "the whole game can be played through" {
 
   tab.click("All islands")
   expect tab.texts(css(".score")) == ["20 of 20 solved, 20 stars"]
+}
+
+test "an uncharted island has a link that gives the same puzzle, and leads on to another" {
+  tab = open_tab("/")
+  tab.click("All islands")
+  tab.click(css(".open-sea strong", text: "Stormy seas"))
+  address = tab.address()
+  targets = tab.texts(css(".evenings"))
+  expect targets.size == 3 and open_tab(address).texts(css(".evenings")) == targets
+
+  place = Place.read(address.replace("/?island=", "")) else panic("the address names no island")
+  plant_answer(tab, place.puzzle())
+  tab.click("Never")
+  tab.click("Find an uncharted island")
+  expect tab.address() != address and tab.address().contains("stormy")
 }

@@ -3,6 +3,7 @@ import icons { Icon }
 
 import ../rules/cast { name_of }
 import ../rules/puzzle { Miss, Puzzle }
+import ../rules/voyage { Weather }
 import ../rules/words { describe_miss }
 import ../state/game
 import ../state/mind
@@ -43,6 +44,9 @@ view Solved(puzzle: Puzzle) {
       <a class="button primary" href={travel.link_to(next)}>
         "Sail on"<Icon name={icons.sailboat}/>
       </a>
+    } else {
+      weather = if travel.here is :voyage(same, _) { same } else { Weather.choppy }
+      <button class="primary" on.click={travel.set_sail(weather)}>"Find an uncharted island"<Icon name={icons.sailboat}/></button>
     }
   </div>
 }

@@ -1,0 +1,17 @@
+import ./chain_law { schedule_by_law }
+
+test "a discovered puzzle needs planting, has bells, and has an answer that works" {
+  weather = each(Weather.calm, Weather.choppy, Weather.stormy)
+  puzzle = discover(weather, u32(each(0..20)))
+  expect Set.of(puzzle.worlds).size == weather.rumors
+  expect not puzzle.is_solved_by(Garden(puzzle.answer.ground, []))
+  for world in puzzle.worlds {
+    expect puzzle.wanted.bells[world] == schedule_by_law(puzzle.answer.island(), world)
+    expect puzzle.wanted.bells[world].any(bell => bell is not none)
+  }
+}
+
+test "a seed decides the puzzle" {
+  expect discover(:choppy, 7) == discover(:choppy, 7)
+  expect discover(:choppy, 7) != discover(:choppy, 8)
+}
