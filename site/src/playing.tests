@@ -9,10 +9,14 @@ import ./rules/puzzle { Puzzle }
 pub fn toggle(tab: BrowserTab, hides: Str) { tab.press_in("Hide {hides}", "enter") }
 
 pub fn plant_answer(tab: BrowserTab, puzzle: Puzzle) {
-  for plot in puzzle.answer.planted { toggle(tab, "{name_of(plot.hidden)} from {name_of(plot.viewer)}") }
+  for plot in puzzle.answer.planted {
+    toggle(tab, "{name_of(plot.hidden)} from {name_of(plot.viewer)}")
+  }
 }
 
-pub fn is_hedged(tab: BrowserTab, hides: Str) -> Bool { tab.attribute("Hide {hides}", "aria-checked") == "true" }
+pub fn is_hedged(tab: BrowserTab, hides: Str) -> Bool {
+  tab.attribute("Hide {hides}", "aria-checked") == "true"
+}
 
 pub fn count_hedges(tab: BrowserTab) -> Int { tab.count(css(".plot[aria-checked=true]")) }
 
@@ -34,12 +38,14 @@ pub fn let_days_pass(tab: BrowserTab) {
 // column for never, and a question mark is a row that has no such mark.
 pub fn charted(tab: BrowserTab, mark: Str) -> Text {
   headings = tab.texts(css(".chart .day"))
-  List.filled_by(tab.count(css(".chart tbody tr")), row => {
-    for column, heading in headings {
-      cell = ".chart tbody tr:nth-of-type({row + 1}) td:nth-of-type({column + 1})"
-      if tab.count(css("{cell} .{mark}")) == 1 { return heading.replace("Never", "-") }
-    }
+  List
+    .filled_by(tab.count(css(".chart tbody tr")), row => {
+      for column, heading in headings {
+        cell = ".chart tbody tr:nth-of-type({row + 1}) td:nth-of-type({column + 1})"
+        if tab.count(css("{cell} .{mark}")) == 1 { return heading.replace("Never", "-") }
+      }
 
-    "?"
-  }).join("")
+      "?"
+    })
+    .join("")
 }

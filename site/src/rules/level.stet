@@ -4,10 +4,10 @@ import ./island { Islander, Plot, Population, World }
 import ./puzzle { Puzzle }
 
 pub table Chapter | title: Str {
-  first_bells | "First bells"
-  stony_ground | "Stony ground"
-  two_rumors | "Two rumors"
-  three_rumors | "Three rumors"
+  first_bells     | "First bells"
+  stony_ground    | "Stony ground"
+  two_rumors      | "Two rumors"
+  three_rumors    | "Three rumors"
 }
 
 // Islanders go by their initials. Each word of `blue` is a world, so "AC" gives Ada and Cy blue
@@ -27,7 +27,12 @@ pub data Level {
 }
 
 pub fn Level.puzzle(self) -> Puzzle {
-  ground = Ground { population: @population, old_hedges: read_plots(@old_hedges), rocks: read_plots(@rocks) }
+  ground = Ground {
+    population: @population,
+    old_hedges: read_plots(@old_hedges),
+    rocks: read_plots(@rocks),
+  }
+
   Puzzle(@blue.words().list().map(word => read_world(word)), Garden(ground, read_plots(@answer)))
 }
 
@@ -38,5 +43,7 @@ fn read_islander(initial: u8) -> Islander { Int(initial - 'A') }
 fn read_world(word: [u8]) -> World { word.sum(initial => 1 << read_islander(initial)) }
 
 fn read_plots(text: Str) -> List<Plot> {
-  text.words().list().map(word => Plot { viewer: read_islander(word[0]), hidden: read_islander(word[1]) })
+  text.words()
+    .list()
+    .map(word => Plot { viewer: read_islander(word[0]), hidden: read_islander(word[1]) })
 }

@@ -1,23 +1,28 @@
 // The islands that a player can go to, and how an address names them.
 import ./almanac { levels }
+import ./design { Design }
 import ./level { Level }
 import ./puzzle { Puzzle }
 import ./voyage { Weather, discover }
 
 pub type LevelNumber = Int where 1 <= it <= levels.size
 
-pub type Place = level(LevelNumber) | voyage(weather: Weather, seed: u32)
+pub type Place = level(LevelNumber) | voyage(weather: Weather, seed: u32) | gift(Design) | workshop
 
 pub fn Place.slug(self) -> Text {
   match self {
     :level(number) => "{number}"
     :voyage(weather, seed) => "{weather.name}-{seed}"
+    :gift(design) => "gift-{design.code()}"
+    :workshop => "own"
   }
 }
 
 pub fn Place.read(slug: Str) -> Place? {
+  if slug == "own" { return :workshop }
   (kind, some(digits)) = slug.cut('-') else return :level(try LevelNumber.of(try slug.to_int()))
   number = try digits.to_int()
+  if kind == "gift" { return :gift(try Design.from_code(number)) }
   :voyage(try Weather.from_name(kind), try u32.of(number))
 }
 
@@ -25,10 +30,13 @@ pub fn Place.as_level(self) -> Level? {
   if self is :level(number) { levels[number - 1] } else { none }
 }
 
-pub fn Place.puzzle(self) -> Puzzle {
+// The workshop has no target.
+pub fn Place.puzzle(self) -> Puzzle? {
   match self {
     :level(number) => levels[number - 1].puzzle()
     :voyage(weather, seed) => discover(weather, seed)
+    :gift(design) => design.puzzle()
+    :workshop => none
   }
 }
 
@@ -48,6 +56,16 @@ pub fn Place.signpost(self) -> Signpost {
       region: "Uncharted · {weather.title}",
       title: "Island {seed}",
       brief: "There’s no hint for this one, but there is a way to get the bells below.",
+    }
+    :gift(_) => Signpost {
+      region: "A message in a bottle",
+      title: "A friend’s island",
+      brief: "Someone planted hedges that gave these bells, and then cut them down. Can you do it too?",
+    }
+    :workshop => Signpost {
+      region: "Free play",
+      title: "Your own island",
+      brief: "Choose the people and plant what you like. The chart shows when they’ll ring.",
     }
   }
 }

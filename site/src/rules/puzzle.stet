@@ -49,3 +49,14 @@ pub fn Puzzle.first_miss(self, attempt: Forecast) -> Miss? {
 pub fn Puzzle.is_solved_by(self, garden: Garden) -> Bool {
   @first_miss(Forecast(garden.island())) is none
 }
+
+// Cuts each hedge of the answer that makes no difference to the bells.
+pub fn Puzzle.without_spare_hedges(self) -> Puzzle {
+  var answer = @answer
+  for plot in @answer.planted {
+    answer.set(plot, false)
+    if not @is_solved_by(answer) { answer.set(plot, true) }
+  }
+
+  Puzzle(@worlds, answer)
+}

@@ -4,9 +4,9 @@ import json { Json }
 import ./level { Level }
 
 pub table Award | label: Str {
-  unsolved | "not solved"
-  solved | "solved"
-  star | "solved in par"
+  unsolved      | "not solved"
+  solved        | "solved"
+  star          | "solved in par"
 }
 
 // The fewest hedges that have solved each level, by its title.
@@ -15,6 +15,7 @@ pub Record is Json
 
 pub fn Record.add(edit self, title: Str, hedges: Int) {
   claim @fewest.get(title) is some(fewest) and fewest <= hedges
+
   // Playing again never costs a player what they've earned.
   claim every other, before in old @fewest { @fewest.get(other) is some(now) and now <= before }
 

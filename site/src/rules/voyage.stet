@@ -18,8 +18,8 @@ pub fn discover(weather: Weather, seed: u32) -> Puzzle {
 
   var rng = random.new(seed)
   loop {
-    puzzle =
-      without_spare_hedges(Puzzle(pick_worlds(edit rng, weather), pick_garden(edit rng, weather)))
+    rough = Puzzle(pick_worlds(edit rng, weather), pick_garden(edit rng, weather))
+    puzzle = rough.without_spare_hedges()
     if puzzle.par() >= weather.hedges - 1 { return puzzle }
   }
 }
@@ -41,15 +41,4 @@ fn pick_garden(edit rng: Rng, weather: Weather) -> Garden {
     rng.sample(plots.filter(plot => ranks[plot.viewer] < ranks[plot.hidden]), weather.hedges + 1)
   rocks = rng.sample(plots.filter(plot => not hedges.has(plot)), weather.rocks)
   Garden(Ground { population, old_hedges: hedges[..1], rocks }, hedges[1..])
-}
-
-// Cuts each hedge of the answer that makes no difference to the bells.
-fn without_spare_hedges(puzzle: Puzzle) -> Puzzle {
-  var answer = puzzle.answer
-  for plot in puzzle.answer.planted {
-    answer.set(plot, false)
-    if not puzzle.is_solved_by(answer) { answer.set(plot, true) }
-  }
-
-  Puzzle(puzzle.worlds, answer)
 }

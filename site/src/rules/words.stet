@@ -19,7 +19,10 @@ pub fn describe_world(population: Population, world: World) -> Text {
 
 pub fn describe_clue(clue: Clue) -> Text {
   (name, evening) = (name_of(clue.ringer), clue.evening)
-  if clue.did_ring { return "{name} wouldn’t have rung on evening {evening}, but did." }
+  if clue.did_ring {
+    return "{name} wouldn’t have rung on evening {evening}, but did."
+  }
+
   "{name} would have rung on evening {evening}, but didn’t."
 }
 

@@ -19,7 +19,10 @@ pub live preview = if @current is some(it) { it.applied_to(game.garden) } else {
 pub live trail: List<Point> = @current?.trail else []
 
 fn point_of(event: PointerEvent) -> Point {
-  Point { x: (event.x / event.width - 0.5) * map_size, y: (event.y / event.height - 0.5) * map_size }
+  Point {
+    x: (event.x / event.width - 0.5) * map_size,
+    y: (event.y / event.height - 0.5) * map_size,
+  }
 }
 
 pub fn press(event: PointerEvent) {

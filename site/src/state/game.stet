@@ -2,9 +2,8 @@
 import extra/undo
 import widgets/toasts
 
-import ../rules/almanac { levels }
 import ../rules/forecast { Forecast }
-import ../rules/garden { Garden }
+import ../rules/garden { Garden, Ground }
 import ../rules/island { Plot, World }
 import ../rules/puzzle { Puzzle }
 import ./days
@@ -12,16 +11,19 @@ import ./drawing
 import ./mind
 import ./saved
 import ./travel
+import ./workshop
 
-pub var puzzle = levels[0].puzzle()
-pub var garden = Garden(@puzzle.answer.ground, [])
-pub var world: World = @puzzle.worlds[0]
+// These are set by `begin` as soon as the address has been read. The workshop has no puzzle.
+pub var puzzle: Puzzle? = none
+pub var garden = Garden(Ground { population: 3 }, [])
+pub var world: World = 1
 var history = undo.History<Garden>.new()
 
 pub live population = @garden.ground.population
 pub live outcome = Forecast(@garden.island())
-pub live miss = @puzzle.first_miss(@outcome)
-pub live is_won = days.is_over and @miss is none
+pub live wanted = @puzzle?.wanted else @outcome
+pub live miss = @puzzle?.first_miss(@outcome)
+pub live is_won = days.is_over and @puzzle is not none and @miss is none
 pub live can_undo = @history.can_undo()
 pub live can_redo = @history.can_redo()
 
@@ -31,10 +33,10 @@ task record_win {
   saved.record_win(travel.here, @garden.planted.size)
 }
 
-pub fn begin(take next: Puzzle, planted: [Plot]) {
-  @garden = Garden(next.answer.ground, planted)
-  @world = next.worlds[0]
-  @puzzle = next
+pub fn begin(take new_puzzle: Puzzle?, take first_garden: Garden, first_world: World) {
+  @puzzle = new_puzzle
+  @garden = first_garden
+  @world = first_world
   @history.clear()
   drawing.cancel()
   mind.close()
@@ -52,9 +54,13 @@ pub fn replant(take next: Garden) {
   after_change()
 }
 
-fn after_change() {
+pub fn after_change() {
   days.rewind()
-  saved.keep_draft(travel.here, @garden.planted)
+  if travel.here == :workshop {
+    saved.keep_design(workshop.design)
+  } else {
+    saved.keep_draft(travel.here, @garden.planted)
+  }
 }
 
 pub fn toggle(plot: Plot) {

@@ -19,7 +19,9 @@ pub live is_dreaming = not @daydreams.is_empty()
 pub live beliefs: Beliefs? = @chosen.map(who => beliefs_of(game.outcome, @world, who, days.day))
 
 // Choosing the same islander again closes their notebook.
-pub fn choose(who: Islander) { @chosen = if @chosen == who { none } else { some(who) } }
+pub fn choose(who: Islander) {
+  @chosen = if @chosen == who { none } else { some(who) }
+}
 
 // Opens the beliefs of someone whose bell was wrong, on the day when it first went wrong.
 pub fn question(miss: Miss) {

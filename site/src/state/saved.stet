@@ -2,13 +2,17 @@
 import storage
 
 import ../rules/almanac { levels }
+import ../rules/design { Design }
 import ../rules/island { Plot }
 import ../rules/place { Place }
 import ../rules/record { Record }
 
+const first_design = Design { population: 6, world: 0b010101, hedges: [] }
+
+live design_code = storage.slot("design", first_design.code())
 live record_slot = storage.slot("record", Record {})
 
-// Each tab has its own hedges, so that two of them can't overwrite each other's work.
+// Each tab has its own hedges for the puzzles, so that it can't overwrite another's work.
 live drafts = storage.slot("drafts", Map<Text, List<Plot>>(), area: :tab)
 
 pub live awards = levels.map(level => @record_slot.value.award(level))
@@ -23,3 +27,7 @@ pub fn draft_for(place: Place) -> List<Plot> { @drafts.value.get(place.slug()) e
 pub fn keep_draft(place: Place, planted: List<Plot>) {
   @drafts.change(it => it[place.slug()] = planted)
 }
+
+pub fn own_design() -> Design { Design.from_code(@design_code.value) else first_design }
+
+pub fn keep_design(design: Design) { @design_code.set(design.code()) }

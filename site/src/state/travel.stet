@@ -2,10 +2,12 @@
 import router
 import widgets/toasts
 
+import ../rules/garden { Garden }
 import ../rules/place { LevelNumber, Place }
 import ../rules/voyage { Weather }
 import ./game
 import ./saved
+import ./workshop
 
 live slug = router.query("island")
 
@@ -19,13 +21,23 @@ fn destination() -> Place {
 task follow_address {
   restart on @slug
 
-  @here = destination()
-  game.begin(@here.puzzle(), saved.draft_for(@here))
+  arrive(destination())
   if Place.read(@slug else "") is not none { return }
-  if @slug is not none { toasts.show("That link doesn’t lead to an island, so here’s another.") }
+  if @slug is not none {
+    toasts.show("That link doesn’t lead to an island, so here’s another.")
+  }
 
   // The address has to name this island, or Back would lead elsewhere once it's solved.
   router.replace(link_to(@here))
+}
+
+fn arrive(take place: Place) {
+  @here = place
+  if @here.puzzle() is some(puzzle) {
+    game.begin(puzzle, Garden(puzzle.answer.ground, saved.draft_for(@here)), puzzle.worlds[0])
+  } else {
+    workshop.open(saved.own_design())
+  }
 }
 
 pub fn link_to(place: Place) -> Href { "?island={place.slug()}" }
@@ -36,4 +48,6 @@ pub fn neighbor(steps: Int) -> Place? {
   :level(try LevelNumber.of(number + steps))
 }
 
-pub fn set_sail(weather: Weather) { router.push(link_to(:voyage(weather, u32(Random.below(100_000))))) }
+pub fn set_sail(weather: Weather) {
+  router.push(link_to(:voyage(weather, u32(Random.below(100_000)))))
+}

@@ -78,7 +78,7 @@ test "an uncharted island has a link that gives the same puzzle, and leads on to
   expect targets.size == 3 and open_tab(address).texts(css(".evenings")) == targets
 
   place = Place.read(address.replace("/?island=", "")) else panic("the address names no island")
-  plant_answer(tab, place.puzzle())
+  plant_answer(tab, place.puzzle() else panic("the island has no puzzle"))
   tab.click("Never")
   tab.click("Find an uncharted island")
   expect tab.address() != address and tab.address().contains("stormy")

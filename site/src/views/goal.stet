@@ -1,12 +1,14 @@
 // The card that says what's wanted, lets the days pass, and says how it went.
 import icons { Icon }
 
+import ../rules/puzzle { Puzzle }
 import ../state/days
 import ../state/game
 import ../state/travel
 import ./chart { BellChart }
 import ./rumors { Rumors }
 import ./verdict { Verdict }
+import ./workbench { Casting, Sharing }
 
 pub view GoalCard() {
   live signpost = travel.here.signpost()
@@ -17,21 +19,36 @@ pub view GoalCard() {
       <h2>{@signpost.title}</h2>
       <p>{@signpost.brief}</p>
     </header>
-    if game.puzzle.worlds.size > 1 { <Rumors puzzle={game.puzzle}><BellChart/></Rumors> } else { <BellChart/> }
-    <div class="controls">
-      <p class="tally">
-        <strong>{game.garden.planted.size.with_noun("hedge", "hedges")}</strong>
-        <small>"Par {game.puzzle.par()}"</small>
-      </p>
-      <PlayButton/>
-    </div>
-    <div class="outcome" role="status">
-      if days.is_over { <Verdict puzzle={game.puzzle}/> }
-    </div>
-    if travel.here.as_level() is some(level) and not game.is_won {
-      <details key={level.title}><summary>"Need a hint?"</summary><p>{level.hint}</p></details>
+    if game.puzzle is some(puzzle) {
+      <Challenge puzzle={puzzle}/>
+    } else {
+      <Casting/>
+      <BellChart/>
+      <Controls/>
+      <Sharing/>
     }
   </section>
+}
+
+view Challenge(puzzle: Puzzle) {
+  if puzzle.worlds.size > 1 { <Rumors puzzle={puzzle}><BellChart/></Rumors> } else { <BellChart/> }
+  <Controls/>
+  <div class="outcome" role="status">
+    if days.is_over { <Verdict puzzle={puzzle}/> }
+  </div>
+  if travel.here.as_level() is some(level) and not game.is_won {
+    <details key={level.title}><summary>"Need a hint?"</summary><p>{level.hint}</p></details>
+  }
+}
+
+view Controls() {
+  <div class="controls">
+    <p class="tally">
+      <strong>{game.garden.planted.size.with_noun("hedge", "hedges")}</strong>
+      if game.puzzle is some(puzzle) { <small>"Par {puzzle.par()}"</small> }
+    </p>
+    <PlayButton/>
+  </div>
 }
 
 view PlayButton() {

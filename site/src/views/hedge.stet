@@ -5,7 +5,9 @@ import ../rules/layout { Point, on_plot }
 
 pub view PlotArt(population: Population, plot: Plot, growth: Growth) {
   // They're in order down the map, so that a nearer shrub overlaps a farther one.
-  live row = [-0.33, -0.11, 0.11, 0.33].map(along => on_plot(population, plot, along)).sorted_by(point => point.y.to_int_clamped(-999, 999))
+  live row = [-0.33, -0.11, 0.11, 0.33]
+    .map(along => on_plot(population, plot, along))
+    .sorted_by(point => point.y.to_int_clamped(-999, 999))
   live bed = [-0.24, 0.0, 0.24].map(along => on_plot(population, plot, along).svg()).join("L")
 
   <path class="halo" d="M{@bed}"/>
@@ -37,6 +39,10 @@ view Yews(row: [Point]) {
 
 view Rocks(row: [Point]) {
   for i, point in row key i {
-    <path class="rock" d="M-10 5l2-9 8-4 8 4 2 9-9 3z" transform="translate({point.svg()}) rotate({i * 50})"/>
+    <path
+      class="rock"
+      d="M-10 5l2-9 8-4 8 4 2 9-9 3z"
+      transform="translate({point.svg()}) rotate({i * 50})"
+    />
   }
 }

@@ -59,7 +59,12 @@ view PlotControl(plot: Plot) {
 
 view Resident(who: Islander) {
   live eyes = eye_color(mind.world, who)
-  live known_eyes = if mind.beliefs is some(beliefs) { beliefs.known_color(who) } else { some(@eyes) }
+  live known_eyes = if mind.beliefs is some(beliefs) {
+    beliefs.known_color(who)
+  } else {
+    some(@eyes)
+  }
+
   live bell = game.outcome.bells[mind.world][who]
   live outward = speech_offset(game.population, who)
 

@@ -26,14 +26,21 @@ pub view Scenery(population: Population) {
       <path class="tuft" d="M{tuft.svg()}l-4-7m8 7v-10m4 10l4-7"/>
     }
     for who in 0..population {
-      <circle class="lawn" r="86" transform="translate({spot(population, who).toward(bearing(population, who), -22.0).svg()})"/>
+      <circle
+        class="lawn"
+        r="86"
+        transform="translate({spot(population, who).toward(bearing(population, who), -22.0).svg()})"
+      />
       between = bearing(population, who) + pi / F64(population)
       <g transform="translate({center.toward(between, 302.0).svg()}) scale({1 - who % 2 * 2} 1)">
         <Palm/>
       </g>
     }
     <g transform="translate(318 330)"><Boat/></g>
-    <path class="waves" d="M-360 310q9-9 18 0t18 0t18 0M-320 345q9-9 18 0t18 0M300-285q9-9 18 0t18 0t18 0"/>
+    <path
+      class="waves"
+      d="M-360 310q9-9 18 0t18 0t18 0M-320 345q9-9 18 0t18 0M300-285q9-9 18 0t18 0t18 0"
+    />
   </g>
 }
 
@@ -41,7 +48,11 @@ view Palm() {
   <ellipse class="shade" cx="2" cy="28" rx="22" ry="6"/>
   <path class="trunk" d="M-4 27q-2-22 8-42"/>
   for angle in [-200, -155, -105, -55, -10, 30] {
-    <path class="frond" d="M0 0q16-15 36 2q-18 2-36-2" transform="translate(4 -16) rotate({angle})"/>
+    <path
+      class="frond"
+      d="M0 0q16-15 36 2q-18 2-36-2"
+      transform="translate(4 -16) rotate({angle})"
+    />
   }
 }
 

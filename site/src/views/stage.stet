@@ -55,13 +55,31 @@ view Sky() {
 
 view Tools() {
   <div class="tools">
-    <button class="icon on-sea" aria-label="Undo" data-tip="Undo" disabled={not game.can_undo} on.click={game.step_back()}>
+    <button
+      class="icon on-sea"
+      aria-label="Undo"
+      data-tip="Undo"
+      disabled={not game.can_undo}
+      on.click={game.step_back()}
+    >
       <Icon name={icons.undo_2}/>
     </button>
-    <button class="icon on-sea" aria-label="Redo" data-tip="Redo" disabled={not game.can_redo} on.click={game.step_forward()}>
+    <button
+      class="icon on-sea"
+      aria-label="Redo"
+      data-tip="Redo"
+      disabled={not game.can_redo}
+      on.click={game.step_forward()}
+    >
       <Icon name={icons.redo_2}/>
     </button>
-    <button class="icon on-sea" aria-label="Cut all hedges" data-tip="Cut all hedges" disabled={game.garden.planted.is_empty()} on.click={game.clear()}>
+    <button
+      class="icon on-sea"
+      aria-label="Cut all hedges"
+      data-tip="Cut all hedges"
+      disabled={game.garden.planted.is_empty()}
+      on.click={game.clear()}
+    >
       <Icon name={icons.scissors}/>
     </button>
   </div>

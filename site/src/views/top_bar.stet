@@ -11,13 +11,27 @@ pub view TopBar() {
     <h1><img src="icon.svg" alt=""/>"Hedges and Blue Eyes"</h1>
     <nav aria-label="Islands">
       if travel.neighbor(-1) is some(place) {
-        <a class="button icon on-sea" href={travel.link_to(place)} aria-label="Previous puzzle" data-tip="Previous puzzle"><Icon name={icons.chevron_left}/></a>
+        <a
+          class="button icon on-sea"
+          href={travel.link_to(place)}
+          aria-label="Previous puzzle"
+          data-tip="Previous puzzle"
+        >
+          <Icon name={icons.chevron_left}/>
+        </a>
       }
       <button class="on-sea" aria-label="All islands" on.click={@shows_atlas = true}>
         <Icon name={icons.map}/><span class="wide-only">"All islands"</span>
       </button>
       if travel.neighbor(1) is some(place) {
-        <a class="button icon on-sea" href={travel.link_to(place)} aria-label="Next puzzle" data-tip="Next puzzle"><Icon name={icons.chevron_right}/></a>
+        <a
+          class="button icon on-sea"
+          href={travel.link_to(place)}
+          aria-label="Next puzzle"
+          data-tip="Next puzzle"
+        >
+          <Icon name={icons.chevron_right}/>
+        </a>
       }
     </nav>
   </header>

@@ -46,7 +46,9 @@ view Solved(puzzle: Puzzle) {
       </a>
     } else {
       weather = if travel.here is :voyage(same, _) { same } else { Weather.choppy }
-      <button class="primary" on.click={travel.set_sail(weather)}>"Find an uncharted island"<Icon name={icons.sailboat}/></button>
+      <button class="primary" on.click={travel.set_sail(weather)}>
+        "Find an uncharted island"<Icon name={icons.sailboat}/>
+      </button>
     }
   </div>
 }

@@ -1,0 +1,50 @@
+// An island that a player has made, and the number that stands for it in a link. It's a number so
+// that the friend who gets the link can't read the answer off it.
+import ./garden { Garden, Ground }
+import ./island { Islander, Plot, Population, World, all_plots, world_limit }
+import ./puzzle { Puzzle }
+
+pub data Design { population: Population, world: World, hedges: List<Plot> }
+  where world < world_limit(population)
+
+pub fn Design.garden(self) -> Garden { Garden(Ground { population: @population }, @hedges) }
+
+pub fn Design.puzzle(self) -> Puzzle { Puzzle([@world], @garden()).without_spare_hedges() }
+
+// Newcomers have brown eyes. If the last of the blue-eyed leaves, the first islander's turn blue.
+pub fn Design.resized(self, population: Population) -> Design {
+  Design {
+    population,
+    world: max(@world % world_limit(population), 1),
+    hedges: @hedges.filter(plot => plot.fits(population)),
+  }
+}
+
+// Returns none if that would leave nobody with blue eyes.
+pub fn Design.with_eyes_changed(self, who: Islander) -> Design? {
+  Design { ..self, world: try World.of(@world ^ (1 << who)) }
+}
+
+// From the lowest bit up, a code has 3 bits of population, 6 of eyes, and one for each plot.
+pub fn Design.code(self) -> Int {
+  var code = @population | (@world << 3)
+  for i, plot in all_plots(@population) {
+    if @hedges.has(plot) { code |= 1 << (9 + i) }
+  }
+
+  code
+}
+
+pub fn Design.from_code(code: Int) -> Design? {
+  population = try Population.of(code & 0b111)
+  world = try World.of((code >> 3) & 0b111111)
+  plots = all_plots(population)
+  if world >= world_limit(population) or (code >> (9 + plots.size)) != 0 { return none }
+
+  var hedges = List<Plot>()
+  for i, plot in plots {
+    if ((code >> (9 + i)) & 1) == 1 { hedges.push(plot) }
+  }
+
+  Design { population, world, hedges }
+}

@@ -1,0 +1,32 @@
+// The player's own island, which has no target, and whose people they choose.
+import widgets/toasts
+
+import ../rules/design { Design }
+import ../rules/island { Islander, Population }
+import ./game
+import ./saved
+
+pub live design = Design {
+  population: game.population,
+  world: game.world,
+  hedges: game.garden.planted,
+}
+
+pub fn open(next: Design) {
+  game.begin(none, next.garden(), next.world)
+  saved.keep_design(next)
+}
+
+pub fn resize(population: Population) {
+  if population != game.population { open(@design.resized(population)) }
+}
+
+pub fn change_eyes(who: Islander) {
+  next = @design.with_eyes_changed(who) else {
+    toasts.show("At least one islander must have blue eyes.")
+    return
+  }
+
+  game.show_world(next.world)
+  game.after_change()
+}
