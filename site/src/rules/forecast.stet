@@ -97,6 +97,15 @@ pub fn Forecast.new(take island: Island) -> Forecast {
   }
 }
 
+pub fn Forecast.ringers(self, world: World, evening: Int) -> List<Islander> {
+  var found = List<Islander>()
+  for who, bell in @bells[world] {
+    if bell == evening { found.push(who) }
+  }
+
+  found
+}
+
 fn after_evening(island: Island, bells: [Schedule], day: Int) -> List<Schedule> {
   proved require is_complete(island, bells)
   claim is_next(island, bells, result, day)

@@ -14,6 +14,12 @@ test "with no hedges, n blue-eyed islanders ring on evening n, and the rest on t
   expect bells(6, 0b111111, []) == "666666"
 }
 
+test "an evening's ringers are those who ring just then" {
+  forecast = Forecast(Island { population: 4, hedges: [] })
+  expect forecast.ringers(0b0110, 1).is_empty()
+  expect forecast.ringers(0b0110, 3) == [0, 3]
+}
+
 test "a hedge works one way" {
   expect bells(2, 0b01, [(0, 1)]) == "2-"
   expect bells(2, 0b01, [(1, 0)]) == "12"

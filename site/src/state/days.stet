@@ -1,4 +1,5 @@
 // The passing of the days.
+import ./chimes
 import ./game
 import ./mind
 
@@ -50,4 +51,5 @@ fn has_bells_from(evening: Int) -> Bool {
 fn reach(next: Int) {
   @day = next
   @heard = max(@heard, next)
+  chimes.ring(game.outcome.ringers(mind.world, next))
 }

@@ -1,6 +1,7 @@
 // The game's name, and the ways to other islands.
 import icons { Icon }
 
+import ../state/chimes
 import ../state/travel
 import ./atlas { Atlas }
 
@@ -34,6 +35,15 @@ pub view TopBar() {
         </a>
       }
     </nav>
+    <button
+      class="icon on-sea"
+      aria-label="Mute the bells"
+      data-tip="Mute the bells"
+      aria-pressed={chimes.is_muted}
+      on.click={chimes.toggle_mute()}
+    >
+      <Icon name={if chimes.is_muted { icons.volume_x } else { icons.volume_2 }}/>
+    </button>
   </header>
   if @shows_atlas { <Atlas on.close={@shows_atlas = false}/> }
 }
