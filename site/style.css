@@ -17,6 +17,8 @@
   --wrong: #bf3b26;
   --night: #3b3f7a;
   --sunset: 900ms;
+
+  background: #14788f;
 }
 
 .game {
@@ -59,6 +61,7 @@ main {
 
 @media (width < 760px) {
   main { grid-template-columns: minmax(0, 1fr); gap: .5rem; padding-inline: .5rem }
+  main:has(.notebook) { padding-bottom: 44dvh }
 }
 
 h1, h2, h3 { font-family: var(--serif); letter-spacing: 0 }

@@ -1,15 +1,32 @@
-import test_tabs { browser_only, open_tab }
+import test_tabs { css, open_tab }
 
 import ./playing { charted, let_days_pass }
 
 with test_tabs
 
 test "the bells sound in a real browser without an error, and muting them is remembered" {
-  browser_only()
   tab = open_tab("/")
+
+  // Measuring something moves the test to Chromium, which has Web Audio.
+  expect tab.bounding_box(css("#map")).width > 0.0
   let_days_pass(tab)
   expect charted(tab, "heard") == "122" and tab.browser_messages().is_empty()
   tab.click("Mute the bells")
   tab.reload()
   expect tab.attribute("Mute the bells", "aria-pressed") == "true"
+}
+
+test "the largest puzzle, its verdict and a notebook fit any screen" {
+  tab = open_tab("/?island=20")
+  tab.resize(each(340, 390, 800, 1200, 1920), 800)
+  tab.click("Never")
+  (card, verdict) = (tab.bounding_box(css(".goal")), tab.bounding_box(css(".verdict")))
+  expect verdict.x + verdict.width < card.x + card.width
+  expect not verdict.overlaps(tab.bounding_box(css(".goal h2")))
+  expect not card.overlaps(tab.bounding_box(css("#map")))
+
+  tab.click("Ask Ada why")
+  for part in ["html", ".top-bar", ".goal", ".notebook"] {
+    expect not tab.overflows_horizontally(css(part))
+  }
 }

@@ -5,7 +5,7 @@ pub const levels: List<Level> = [
   Level {
     chapter: :first_bells,
     title: "A little doubt",
-    brief: "Ada sees only brown eyes, so she would ring on the first evening. Make her wait until the second.",
+    brief: "Ada knows that someone has blue eyes, and sees only brown. So she would work out her own, and ring her bell, on the first evening. Plant a hedge to make her wait until the second.",
     hint: "Hide Bo from Ada. Then, for all she knows, the blue eyes could be Bo’s.",
     lesson: "If only Bo had blue eyes, Bo would have rung at once. Ada needed one silent evening to rule that out.",
     population: 3,

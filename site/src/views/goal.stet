@@ -17,7 +17,14 @@ pub view GoalCard() {
     <header>
       <p class="region">{@signpost.region}</p>
       <h2>{@signpost.title}</h2>
-      <p>{@signpost.brief}</p>
+      // The verdict takes the brief's place, where it's in view on any screen.
+      <div role="status">
+        if days.is_over and game.puzzle is some(puzzle) {
+          <Verdict puzzle={puzzle}/>
+        } else {
+          <p>{@signpost.brief}</p>
+        }
+      </div>
     </header>
     if game.puzzle is some(puzzle) {
       <Challenge puzzle={puzzle}/>
@@ -33,9 +40,6 @@ pub view GoalCard() {
 view Challenge(puzzle: Puzzle) {
   if puzzle.worlds.size > 1 { <Rumors puzzle={puzzle}><BellChart/></Rumors> } else { <BellChart/> }
   <Controls/>
-  <div class="outcome" role="status">
-    if days.is_over { <Verdict puzzle={puzzle}/> }
-  </div>
   if travel.here.as_level() is some(level) and not game.is_won {
     <details key={level.title}><summary>"Need a hint?"</summary><p>{level.hint}</p></details>
   }

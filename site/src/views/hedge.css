@@ -1,6 +1,7 @@
-.halo, .bed, .shine { fill: none; stroke-linecap: round; stroke-linejoin: round }
+.halo, .bed, .seed-holes, .shine { fill: none; stroke-linecap: round; stroke-linejoin: round }
 .halo { stroke: var(--halo, transparent); stroke-width: 42 }
 .bed { stroke: var(--soil); stroke-width: 17; transition: stroke var(--sunset) }
+.seed-holes { stroke: #4a301080; stroke-width: 5; stroke-dasharray: .1 10 }
 
 .underside { fill: #175a2e }
 .leaves { fill: #2c9145 }

@@ -12,7 +12,10 @@ pub view PlotArt(population: Population, plot: Plot, growth: Growth) {
 
   <path class="halo" d="M{@bed}"/>
   match growth {
-    :bare => <path class="bed" d="M{@bed}"/>
+    :bare => {
+      <path class="bed" d="M{@bed}"/>
+      <path class="seed-holes" d="M{@bed}" pathLength="20.5"/>
+    }
     :hedge => <Shrubs row={@row}/>
     :old_hedge => <Yews row={[@row[0], @row[3]]}/>
     :rocks => <Rocks row={@row}/>

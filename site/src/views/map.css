@@ -11,6 +11,8 @@ svg {
 
 .aiming, .islander { cursor: pointer }
 .plot, .islander { outline: none }
+/* The look would fade rocks and yews, as it does any control that's disabled. */
+.plot { opacity: 1 }
 .plot.aimed { --halo: #fff9 }
 .plot:focus-visible { --halo: white }
 

@@ -38,5 +38,5 @@ h4 { margin: 0; font: 700 .82rem var(--font-sans) }
 }
 
 @media (width < 760px) {
-  .notebook { left: 0; width: 100%; height: 45dvh; padding-top: .6rem }
+  .notebook { left: 0; width: 100%; height: 43dvh; padding-top: .6rem }
 }

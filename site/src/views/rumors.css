@@ -1,4 +1,4 @@
-.rumors { --initial-width: .95rem; display: grid; gap: .5rem }
+.rumors { --initial-width: .88rem; display: grid; gap: .5rem }
 .rumors :global([role=tablist]) { gap: .25rem; overflow: visible; border: 0; box-shadow: none }
 .rumors :global([role=tabpanel]) { display: grid; gap: .8rem; margin: 0; padding: 0 }
 

@@ -12,5 +12,6 @@
 
 @media (width < 760px) {
   .stage { order: -1 }
+  .frame { padding-top: 1.3rem }
   .caption { font-size: .92rem }
 }

@@ -1,6 +1,7 @@
 .verdict { display: grid; gap: .4rem; padding: .8rem .9rem; border-radius: 12px }
 .missed { background: #fde8e1 }
 .missed h3 { color: var(--wrong) }
+.missed button { background: white }
 .solved { background: #e2f4d9 }
 .solved h3 { color: var(--right) }
 
