@@ -22,6 +22,7 @@ test "the bells ring an evening at a time, on the map and in the chart" {
   wait(1100ms)
   expect charted(tab, "heard") == "2-3"
   expect tab.is_visible("Right on schedule!") and tab.texts(css(".sky")) == ["Ever after"]
+  expect tab.count(css(".flower")) > 0
 }
 
 test "a wrong schedule is explained" {
@@ -33,6 +34,7 @@ test "a wrong schedule is explained" {
   toggle(tab, "Ada from Bo")
   let_days_pass(tab)
   expect tab.is_visible("Ada never rang, but should ring on evening 2.")
+  expect tab.count(css(".flower")) == 0
 }
 
 test "changing a hedge while the days pass goes back to the first morning" {

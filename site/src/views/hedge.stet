@@ -3,7 +3,7 @@ import ../rules/garden { Growth }
 import ../rules/island { Plot, Population }
 import ../rules/layout { Point, on_plot }
 
-pub view PlotArt(population: Population, plot: Plot, growth: Growth) {
+pub view PlotArt(population: Population, plot: Plot, growth: Growth, is_blooming: Bool) {
   // They're in order down the map, so that a nearer shrub overlaps a farther one.
   live row = [-0.33, -0.11, 0.11, 0.33]
     .map(along => on_plot(population, plot, along))
@@ -16,19 +16,22 @@ pub view PlotArt(population: Population, plot: Plot, growth: Growth) {
       <path class="bed" d="M{@bed}"/>
       <path class="seed-holes" d="M{@bed}" pathLength="20.5"/>
     }
-    :hedge => <Shrubs row={@row}/>
+    :hedge => <Shrubs row={@row} is_blooming={is_blooming}/>
     :old_hedge => <Yews row={[@row[0], @row[3]]}/>
     :rocks => <Rocks row={@row}/>
   }
 }
 
-view Shrubs(row: [Point]) {
+view Shrubs(row: [Point], is_blooming: Bool) {
   for i, point in row key i {
     <g transform="translate({point.svg()})">
       <g class="shrub" style.animation-delay="{i * 35}ms">
         <circle class="underside" cy="3" r="15"/>
         <circle class="leaves" cy="-3" r="14"/>
         <path class="shine" d="M-8-6q2-6 8-6"/>
+        if is_blooming {
+          <circle class="flower" cx={i % 2 * 12 - 6} cy="-10" r="4" pathLength="5" style.animation-delay="{i * 120}ms"/>
+        }
       </g>
     </g>
   }

@@ -53,7 +53,7 @@ view PlotControl(plot: Plot) {
     on.focus={drawing.aim_at(plot)}
     on.blur={drawing.aim_at(none)}
   >
-    <PlotArt population={game.population} plot={plot} growth={@growth}/>
+    <PlotArt population={game.population} plot={plot} growth={@growth} is_blooming={game.is_won}/>
   </g>
 }
 
