@@ -2,6 +2,7 @@ import widgets/toasts
 import widgets/tooltips
 
 import ./state/days
+import ./state/keys
 import ./state/mind
 import ./views/goal { GoalCard }
 import ./views/notebook { Notebook }
@@ -10,7 +11,12 @@ import ./views/stage { Stage }
 import ./views/top_bar { TopBar }
 
 view Page() {
-  <div class="game light" class.evening={days.is_evening} class.dreaming={mind.is_dreaming}>
+  <div
+    class="game light"
+    class.evening={days.is_evening}
+    class.dreaming={mind.is_dreaming}
+    on.keydown={keys.press(event)}
+  >
     <TopBar/>
     <main>
       <GoalCard/>

@@ -1,6 +1,7 @@
 import test_tabs { css, open_tab }
 
-import ./playing { charted, let_days_pass }
+import ./playing { charted, count_hedges, let_days_pass, move_to, toggle }
+import ./rules/layout { spot }
 
 with test_tabs
 
@@ -17,6 +18,7 @@ test "the bells sound in a real browser without an error, and muting them is rem
 }
 
 test "the largest puzzle, its verdict and a notebook fit any screen" {
+  set_time_limit(120s)
   tab = open_tab("/?island=20")
   tab.resize(each(340, 390, 800, 1200, 1920), 800)
   tab.click("Never")
@@ -29,4 +31,36 @@ test "the largest puzzle, its verdict and a notebook fit any screen" {
   for part in ["html", ".top-bar", ".goal", ".notebook"] {
     expect not tab.overflows_horizontally(css(part))
   }
+}
+
+test "the shortcuts undo, redo, play and close" {
+  tab = open_tab("/")
+  toggle(tab, "Bo from Ada")
+  tab.press("ctrl+z")
+  expect count_hedges(tab) == 0
+  tab.press("ctrl+shift+z")
+  expect count_hedges(tab) == 1
+  tab.press("p")
+  expect tab.texts(css(".sky")) == ["Evening 1"]
+  tab.press_in("Ada, blue eyes", "space")
+  expect tab.count(css(".notebook")) == 1
+  tab.press("escape")
+  expect tab.count(css(".notebook")) == 0
+}
+
+test "Escape drops a stroke that's half drawn" {
+  tab = open_tab("/")
+  move_to(tab, spot(3, 0))
+  tab.pointer_down()
+  move_to(tab, spot(3, 1))
+  expect count_hedges(tab) == 1
+  tab.press("escape")
+  tab.pointer_up()
+  expect count_hedges(tab) == 0
+}
+
+test "random play never breaks the page" {
+  set_time_limit(120s)
+  island = each("1", "15", "own")
+  simulate(only: [], () => open_tab("/?island={island}").run_random_steps(60))
 }

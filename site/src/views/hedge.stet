@@ -30,7 +30,14 @@ view Shrubs(row: [Point], is_blooming: Bool) {
         <circle class="leaves" cy="-3" r="14"/>
         <path class="shine" d="M-8-6q2-6 8-6"/>
         if is_blooming {
-          <circle class="flower" cx={i % 2 * 12 - 6} cy="-10" r="4" pathLength="5" style.animation-delay="{i * 120}ms"/>
+          <circle
+            class="flower"
+            cx={i % 2 * 12 - 6}
+            cy="-10"
+            r="4"
+            pathLength="5"
+            style.animation-delay="{i * 120}ms"
+          />
         }
       </g>
     </g>

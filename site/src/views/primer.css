@@ -7,6 +7,9 @@ li :global(svg) { width: 1.3rem; height: 1.3rem; color: #ffe08a }
 p { margin: 0 }
 strong { color: white }
 
+details { --muted-foreground: #eaf7fa; --border: #fff4; margin: .9rem 0 0; padding: 0; border: 0 }
+summary { padding: 0; font-weight: 400 }
+
 @media (width < 1180px) {
   .primer { grid-column: 1 / -1 }
 }

@@ -1,5 +1,8 @@
 // The rules, which fill the notebook's place while it's closed.
 import icons { Icon }
+import widgets/shortcuts
+
+import ../state/keys
 
 pub view Primer() {
   <aside class="primer" aria-label="Rules">
@@ -42,5 +45,8 @@ pub view Primer() {
         </p>
       </li>
     </ul>
+    <details class="wide-only">
+      <summary>"Keyboard"</summary><shortcuts.Sheet commands={keys.commands}/>
+    </details>
   </aside>
 }
