@@ -1,5 +1,6 @@
 rect { fill: var(--paper) }
 .ringing rect { stroke: var(--gold); stroke-width: 4 }
+.wish rect { fill: #fff3cf; stroke: #b98409; stroke-width: 2.5; stroke-dasharray: 7 5 }
 text { text-anchor: middle; font-size: 20px; font-weight: 700; fill: var(--ink) }
 
 .bell { fill: var(--gold); stroke: #8a6206; stroke-width: 1.8; stroke-linejoin: round }

@@ -1,4 +1,4 @@
-// What an islander shows once they've rung.
+// What's shown beside an islander about their bell.
 import ../rules/island { Color }
 import ../rules/layout { Point }
 
@@ -23,6 +23,19 @@ pub view HasRung(evening: Int, place: Point) {
     <rect x="-33" y="-19" width="66" height="38" rx="19"/>
     <g transform="translate(-11 -12)"><Bell/></g>
     <text x="15" y="7">"{evening}"</text>
+  </g>
+}
+
+// The target, so that it's in view while the player draws.
+pub view Wanted(evening: Int?, place: Point) {
+  <g class="wish" transform="translate({place.svg()})">
+    <rect x="-39" y="-19" width="78" height="38" rx="19"/>
+    if evening is some(number) {
+      <g transform="translate(-11 -12)"><Bell/></g>
+      <text x="15" y="7">"{number}"</text>
+    } else {
+      <text y="6">"never"</text>
+    }
   </g>
 }
 

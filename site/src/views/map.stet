@@ -7,7 +7,7 @@ import ../state/days
 import ../state/drawing
 import ../state/game
 import ../state/mind
-import ./bell { HasRung, Ringing }
+import ./bell { HasRung, Ringing, Wanted }
 import ./figure { Figure }
 import ./hedge { PlotArt }
 import ./scenery { Scenery }
@@ -81,6 +81,9 @@ view Resident(who: Islander) {
   >
     <circle class="spotlight" r="66"/>
     <Figure person={person(who)} eyes={@known_eyes}/>
+    if not days.is_evening and not mind.is_dreaming {
+      <Wanted evening={game.wanted.bells[game.world][who]} place={@outward}/>
+    }
     if days.is_evening and @bell is some(evening) {
       if evening == days.day { <Ringing color={@eyes} place={@outward}/> }
       if evening < days.day { <HasRung evening={evening} place={@outward}/> }

@@ -20,6 +20,7 @@ test "solving a puzzle leads to the next, which starts afresh, and Back returns"
 test "the hedges have to suit every rumor" {
   tab = open_tab("/?island=11")
   expect tab.texts(css(".evenings span")).join("") == "–4–432–3"
+  expect tab.texts(css(".wish")) == ["never", "4", "never", "4"]
   toggle(tab, "Ada from Bo")
   toggle(tab, "Cy from Bo")
   let_days_pass(tab)
@@ -33,6 +34,7 @@ test "the hedges have to suit every rumor" {
 
   toggle(tab, "Ada from Bo")
   toggle(tab, "Ada from Dot")
+  expect tab.texts(css(".wish")) == ["3", "2", "never", "3"]
   let_days_pass(tab)
   expect tab.is_visible("Right on schedule!")
 }
