@@ -26,7 +26,7 @@
   --sand: #f5e2b0;
   --grass: #8fc46a;
   --palm: #4c9f58;
-  --soil: #c2a36b;
+  --soil: #94804f;
 
   min-height: 100dvh;
   overflow: clip;
@@ -40,10 +40,16 @@
   --sand: #dcb49c;
   --grass: #6a9c72;
   --palm: #356f5c;
-  --soil: #9c8670;
+  --soil: #76705c;
 }
 
-.game.dreaming { --sea: #6b4a9e; --sand: #ecd5ee; --grass: #93b7ab; --palm: #6a8fa5; --soil: #b09ab0 }
+.game.dreaming {
+  --sea: #6b4a9e;
+  --sand: #ecd5ee;
+  --grass: #93b7ab;
+  --palm: #6a8fa5;
+  --soil: #8a8594;
+}
 
 main {
   display: grid;

@@ -1,4 +1,9 @@
-.atlas { width: min(50rem, 100vw - 1rem); max-width: none; background: var(--paper); color: var(--ink) }
+.atlas {
+  width: min(50rem, 100vw - 1rem);
+  max-width: none;
+  background: var(--paper);
+  color: var(--ink);
+}
 
 header { display: grid; grid-template-columns: 1fr auto; align-items: center; gap: 0 }
 header button { grid-area: 1 / 2 }
@@ -23,7 +28,13 @@ h3 { margin: 0 0 .35rem; font-size: 1.1rem }
   text-decoration: none;
 }
 
-.tile strong { display: flex; align-items: center; justify-content: space-between; font-size: 1.05rem }
+.tile strong {
+  display: flex;
+  align-items: center;
+  justify-content: space-between;
+  font-size: 1.05rem;
+}
+
 .tile:hover { border-color: var(--night) }
 .tile[aria-current] { border-color: var(--night); box-shadow: 0 0 0 1px var(--night) }
 

@@ -5,7 +5,13 @@ header { display: grid; gap: .35rem }
 .tally small { color: var(--muted-foreground) }
 .play { flex: 1; min-height: 2.8rem; font-size: 1rem }
 
-.region { font-size: .74rem; font-weight: 700; letter-spacing: .07em; text-transform: uppercase; color: var(--right) }
+.region {
+  font-size: .74rem;
+  font-weight: 700;
+  letter-spacing: .07em;
+  text-transform: uppercase;
+  color: var(--right);
+}
 
 details { margin: 0; padding: 0; border: 0 }
 summary { padding: 0; font-weight: 400; color: var(--muted-foreground) }

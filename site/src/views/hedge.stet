@@ -14,7 +14,7 @@ pub view PlotArt(population: Population, plot: Plot, growth: Growth, is_blooming
   match growth {
     :bare => {
       <path class="bed" d="M{@bed}"/>
-      <path class="seed-holes" d="M{@bed}" pathLength="20.5"/>
+      <path class="sprouts" d="M{@bed}" pathLength="20.5"/>
     }
     :hedge => <Shrubs row={@row} is_blooming={is_blooming}/>
     :old_hedge => <Yews row={[@row[0], @row[3]]}/>
@@ -46,7 +46,7 @@ view Shrubs(row: [Point], is_blooming: Bool) {
 
 view Yews(row: [Point]) {
   for i, point in row key i {
-    <path class="yew" d="M{point.svg()}m0-27q16 20 16 36q-16 11-32 0q0-16 16-36"/>
+    <path class="yew" d="M{point.svg()}m0-28l10 15h-4l8 13h-4l7 13h-34l7-13h-4l8-13h-4z"/>
   }
 }
 

@@ -3,7 +3,12 @@
 .notebook h2 { font-size: 1.35rem }
 .notebook :global([role=tabpanel]) { margin: 0; padding: 0 }
 
-header, .daydreams, .days { display: flex; align-items: center; justify-content: space-between; gap: .5rem }
+header, .daydreams, .days {
+  display: flex;
+  align-items: center;
+  justify-content: space-between;
+  gap: .5rem;
+}
 
 .daydreams { padding: .6rem .7rem; border-radius: 10px; background: #e9d9fa; font-size: .85rem }
 .daydreams button { flex: none }
@@ -11,7 +16,13 @@ ol { display: grid; gap: .3rem; margin: 0; padding: 0; list-style: none }
 
 .days { color: var(--muted-foreground) }
 .days :global([role=tablist]) { flex: 1; gap: 0 }
-.days :global([role=tab]) { flex: 1 1 auto; justify-content: center; min-width: 0; padding-inline: .2rem }
+
+.days :global([role=tab]) {
+  flex: 1 1 auto;
+  justify-content: center;
+  min-width: 0;
+  padding-inline: .2rem;
+}
 
 .thoughts { display: grid; gap: .8rem }
 .musing { font: italic 1.08rem/1.35 var(--serif) }
@@ -21,20 +32,55 @@ section { display: grid; align-content: start; gap: .3rem }
 h4 { margin: 0; font: 700 .82rem var(--font-sans) }
 .count { padding: 0 .4rem; border-radius: 1rem; background: var(--rule) }
 
-.possibility, .discard, .none { padding: .35rem .15rem; border: 1px solid var(--rule); border-radius: 10px }
-.possibility { display: grid; justify-content: center; justify-items: center; gap: 0; background: white }
+.possibility, .discard, .none {
+  padding: .35rem .15rem;
+  border: 1px solid var(--rule);
+  border-radius: 10px;
+}
+
+.possibility {
+  display: grid;
+  justify-content: center;
+  justify-items: center;
+  gap: 0;
+  background: white;
+}
+
 .possibility:hover, .discard:hover { border-color: #8e63c9 }
 .truth { border-color: var(--gold); background: #fff3cf }
 .none { border-style: dashed; text-align: center; color: var(--muted-foreground) }
 
-.discard { display: flex; align-items: center; gap: .6rem; padding-inline: .4rem; text-align: start }
+.discard {
+  display: flex;
+  align-items: center;
+  gap: .6rem;
+  padding-inline: .4rem;
+  text-align: start;
+}
+
 .discard small { line-height: 1.25; color: var(--ink) }
 .discard :global(.eye-row) { position: relative; opacity: .7 }
-.discard :global(.eye-row)::after { content: ""; position: absolute; inset: 50% -2px auto; border-top: 1.5px solid var(--wrong); rotate: -6deg }
+
+.discard :global(.eye-row)::after {
+  content: "";
+  position: absolute;
+  inset: 50% -2px auto;
+  border-top: 1.5px solid var(--wrong);
+  rotate: -6deg;
+}
 
 /* With no room for a column of its own, it lies over the goal, or on a phone, below the map. */
 @media (width < 1180px) {
-  .notebook { position: fixed; z-index: 1; inset: auto auto 0 1rem; width: 22rem; height: 70dvh; align-content: start; border-radius: 18px 18px 0 0; box-shadow: 0 -6px 28px #04283a66 }
+  .notebook {
+    position: fixed;
+    z-index: 1;
+    inset: auto auto 0 1rem;
+    width: 22rem;
+    height: 70dvh;
+    align-content: start;
+    border-radius: 18px 18px 0 0;
+    box-shadow: 0 -6px 28px #04283a66;
+  }
 }
 
 @media (width < 760px) {

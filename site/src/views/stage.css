@@ -5,13 +5,39 @@
 
 .tools { position: absolute; top: 0; right: 0; display: flex; gap: .25rem }
 
-.caption { min-height: 3em; margin: .5rem 0 0; text-align: center; text-wrap: balance; font-size: 1.05rem }
+.caption {
+  min-height: 3em;
+  margin: .5rem 0 0;
+  text-align: center;
+  text-wrap: balance;
+  font-size: 1.05rem;
+}
 
-.sky { position: absolute; top: 0; left: 0; display: flex; align-items: center; gap: .35em; margin: 0; font: 700 clamp(1.05rem, 2vw, 1.5rem) var(--serif); pointer-events: none }
+.sky {
+  position: absolute;
+  top: 0;
+  left: 0;
+  display: flex;
+  align-items: center;
+  gap: .35em;
+  margin: 0;
+  font: 700 clamp(1.05rem, 2vw, 1.5rem) var(--serif);
+  pointer-events: none;
+}
+
 .sky :global(svg) { color: #ffe08a }
 
 @media (width < 760px) {
   .stage { order: -1 }
-  .frame { padding-top: 1.3rem }
-  .caption { font-size: .92rem }
+  .tools { top: calc(100% + .5rem) }
+
+  .caption {
+    display: grid;
+    align-items: center;
+    min-height: 3.2rem;
+    padding: 0 9.2rem 0 .3rem;
+    text-align: start;
+    font-size: .85rem;
+    line-height: 1.25;
+  }
 }

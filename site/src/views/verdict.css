@@ -1,4 +1,4 @@
-.verdict { display: grid; gap: .4rem; padding: .8rem .9rem; border-radius: 12px }
+.verdict { display: grid; gap: .4rem; margin-top: .2rem; padding: .8rem .9rem; border-radius: 12px }
 .missed { background: #fde8e1 }
 .missed h3 { color: var(--wrong) }
 .missed button { background: white }
