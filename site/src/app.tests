@@ -61,6 +61,5 @@ test "Escape drops a stroke that's half drawn" {
 
 test "random play never breaks the page" {
   set_time_limit(120s)
-  island = each("1", "15", "own")
-  simulate(only: [], () => open_tab("/?island={island}").run_random_steps(60))
+  open_tab("/?island={each("1", "9", "15", "20", "calm-1", "own")}").run_random_steps(80)
 }
