@@ -13,9 +13,11 @@ pub fn heard_before(day: Int, bell: Int?) -> Int? {
   if bell is some(evening) and evening < day { evening } else { none }
 }
 
+// Every bell that rang before `day`, in either schedule, rang on the same evening in the other.
 pub spec fn sound_the_same(a: [Int?], b: [Int?], day: Int) -> Bool {
-  a.size == b.size
-    and every who in 0..a.size { heard_before(day, a[who]) == heard_before(day, b[who]) }
+  a.size == b.size and every who in 0..a.size {
+    if has_rung(a[who], day - 1) or has_rung(b[who], day - 1) { a[who] == b[who] }
+  }
 }
 
 // The rule of the game: every world that fits what `who` sees, and the bells so far, agrees on the

@@ -41,8 +41,9 @@ fn expect_law(island: Island) {
   }
 }
 
-test "every island of up to three follows the chain law" {
-  population = each(2, 3)
+test "every island of up to four follows the chain law" {
+  set_time_limit(120s)
+  population = each(2, 3, 4)
   plots = all_plots(population)
   for chosen in 0..2.pow(plots.size) {
     var hedges = List<Plot>()

@@ -38,6 +38,27 @@ pub proof fn someone_has_blue_eyes(population: Population, world: World) {
   claim any who in 0..population { eye_color(world, who) == :blue }
 }
 
+// No way that the eyes could be is overlooked.
+pub proof fn every_coloring_is_a_world(population: Population, colors: [Color]) {
+  require colors.size == population and colors.has(:blue)
+  claim any world in 1..world_limit(population) {
+    every who in 0..population { eye_color(world, who) == colors[who] }
+  }
+
+  found = bit(colors, 0)
+    + 2 * bit(colors, 1)
+    + 4 * bit(colors, 2)
+    + 8 * bit(colors, 3)
+    + 16 * bit(colors, 4)
+    + 32 * bit(colors, 5)
+  prove 1 <= found < world_limit(population)
+  prove every who in 0..population { eye_color(found, who) == colors[who] } by { cases who }
+}
+
+spec fn bit(colors: [Color], who: Int) -> Int {
+  if colors.get(who) == :blue { 1 } else { 0 }
+}
+
 pub fn Plot.fits(self, population: Population) -> Bool {
   @viewer != @hidden and @viewer < population and @hidden < population
 }
@@ -60,7 +81,8 @@ pub fn Island.sees(self, viewer: Islander, other: Islander) -> Bool {
 // Whether all the eyes that `viewer` can see are the same in both worlds.
 pub fn Island.looks_alike(self, viewer: Islander, a: World, b: World) -> Bool {
   claim result == every other in 0..@population {
-    if @sees(viewer, other) { eye_color(a, other) == eye_color(b, other) }
+    is_hedged = any hedge in @hedges { hedge.viewer == viewer and hedge.hidden == other }
+    if other != viewer and not is_hedged { eye_color(a, other) == eye_color(b, other) }
   }
 
   for other in 0..@population {
