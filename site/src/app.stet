@@ -1,3 +1,4 @@
+import site
 import widgets/toasts
 import widgets/tooltips
 
@@ -9,6 +10,9 @@ import ./views/notebook { Notebook }
 import ./views/primer { Primer }
 import ./views/stage { Stage }
 import ./views/top_bar { TopBar }
+
+// The page works from any folder of a static host.
+const config = site.Config { base: "./" }
 
 view Page() {
   <div
