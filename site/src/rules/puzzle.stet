@@ -52,11 +52,16 @@ pub fn Puzzle.is_solved_by(self, garden: Garden) -> Bool {
 
 // Cuts each hedge of the answer that makes no difference to the bells.
 pub fn Puzzle.without_spare_hedges(self) -> Puzzle {
-  var answer = @answer
+  claim result.worlds == @worlds
+  claim every world in @worlds { result.wanted.bells[world] == @wanted.bells[world] }
+
+  var leanest = self
   for plot in @answer.planted {
+    var answer = leanest.answer
     answer.set(plot, false)
-    if not @is_solved_by(answer) { answer.set(plot, true) }
+    leaner = Puzzle(@worlds, answer)
+    if @first_miss(leaner.wanted) is none { leanest = leaner }
   }
 
-  Puzzle(@worlds, answer)
+  leanest
 }
