@@ -58,3 +58,12 @@ test "choosing an evening stops the days there, and they can be skipped" {
   tab.click("Skip to the end")
   expect tab.is_visible("Not quite")
 }
+
+test "Redo forgets the bells too" {
+  tab = open_tab("/")
+  toggle(tab, "Bo from Ada")
+  tab.click("Undo")
+  let_days_pass(tab)
+  tab.click("Redo")
+  expect charted(tab, "heard") == "???" and tab.count(css(".verdict")) == 0
+}

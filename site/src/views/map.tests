@@ -73,3 +73,18 @@ test "a second finger is ignored, and a stroke that's interrupted plants nothing
   tab.cancel_touch()
   expect count_hedges(tab) == 0 and tab.is_disabled("Undo")
 }
+
+test "a screen reader's click, which has no pointer, plants a hedge and opens beliefs" {
+  tab = open_tab("/")
+  tab.fire_event("Hide Bo from Ada", "click", detail: "0")
+  tab.fire_event("Cy, brown eyes", "click", detail: "0")
+  expect is_hedged(tab, "Bo from Ada") and tab.is_visible("What Cy believes")
+}
+
+test "a line of sight runs from the viewer to whom they see" {
+  tab = open_tab("/")
+
+  // Cy stands at x = -216.5, and Bo at 216.5.
+  path = tab.attribute(css("[data-line='Cy to Bo']"), "d") else ""
+  expect path.starts_with("M-158.5 130.0L154.5 130.0")
+}

@@ -56,7 +56,7 @@ test "stepping into a possibility that was ruled out shows the bell that would h
   expect tab.is_visible("What Bo would believe") and tab.texts(css(".sky")) == ["Evening 1"]
   expect tab.texts(css(".islander[aria-label='Bo, blue eyes'] .ringing")) == ["Blue!"]
   expect listed(tab, ".if-blue .possibility") == ["B"]
-  expect charted(tab, "heard") == "2??"
+  expect charted(tab, "heard") == "2??" and tab.count(css(".truth")) == 0
 
   tab.click("Step out")
   expect tab.is_visible("What Ada believes") and tab.texts(css(".sky")) == ["Evening 2"]

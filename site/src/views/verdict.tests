@@ -64,3 +64,14 @@ test "a bad link says so" {
   expect tab.is_visible("That link doesn’t lead to an island, so here’s another.")
   expect tab.is_visible("A little doubt")
 }
+
+test "choosing a rumor changes the eyes on the map and in the chart, and ends a daydream" {
+  tab = open_tab("/?island=13")
+  expect tab.texts(css("[role=tab]:first-of-type .eyes-blue")) == ["C"]
+  expect tab.texts(css("[role=tab]:last-of-type .eyes-blue")) == ["B", "D"]
+  tab.press_in("Ada, brown eyes", "enter")
+  tab.click("Suppose that only Ada and Cy have blue eyes")
+  tab.click(css(".rumors [role=tab]:last-of-type"))
+  expect tab.texts(css("#map .name.blue")) == ["Bo", "Dot"]
+  expect tab.texts(css(".chart .eyes-blue")) == ["Bo", "Dot"]
+}
