@@ -69,6 +69,7 @@ pub fn Forecast.new(take island: Island) -> Forecast {
   var bells = List.filled(world_limit(island.population), silence)
   var day = 1
   loop {
+    // The table holds only the bells of earlier days, and each of those days followed the rule.
     invariant day >= 1 and is_complete(island, bells) and all_rang_before(bells, day)
     invariant every earlier: Int {
       if earlier < day { follows_rule(island, bells, earlier) }
@@ -136,7 +137,7 @@ fn is_sure(island: Island, bells: [Schedule], world: World, who: Islander, day: 
   true
 }
 
-pub fn sounds_alike(a: [Int?], b: [Int?], day: Int) -> Bool {
+fn sounds_alike(a: [Int?], b: [Int?], day: Int) -> Bool {
   require a.size == b.size
   claim result == sound_the_same(a, b, day)
 

@@ -51,8 +51,7 @@ pub proof fn every_coloring_is_a_world(population: Population, colors: [Color]) 
     + 8 * bit(colors, 3)
     + 16 * bit(colors, 4)
     + 32 * bit(colors, 5)
-  prove 1 <= found < world_limit(population)
-  prove every who in 0..population { eye_color(found, who) == colors[who] } by { cases who }
+  prove every who in 0..population { eye_color(found, who) == colors[who] }
 }
 
 spec fn bit(colors: [Color], who: Int) -> Int {
