@@ -5,6 +5,12 @@ import ./island { Island, Plot, Population }
 pub data Ground { population: Population, old_hedges: List<Plot> = [], rocks: List<Plot> = [] }
 
 pub fn Ground.is_open(self, plot: Plot) -> Bool {
+  // This is said without `Plot.fits`, which the garden's claims share with its code.
+  claim result
+    == (plot.viewer != plot.hidden
+      and max(plot.viewer, plot.hidden) < @population
+      and every taken in @old_hedges + @rocks { taken != plot })
+
   plot.fits(@population) and not @old_hedges.has(plot) and not @rocks.has(plot)
 }
 
@@ -22,6 +28,9 @@ pub type Garden { pub readonly ground: Ground, pub readonly planted: List<Plot> 
 // Plants those of `plots` that the ground allows.
 pub fn Garden.new(take ground: Ground, plots: [Plot]) -> Garden {
   claim result.ground == ground
+  claim every plot: Plot {
+    result.planted.has(plot) == (plots.has(plot) and ground.is_open(plot))
+  }
 
   var garden = Garden { ground, planted: [] }
   for plot in plots { garden.set(plot, true) }
@@ -44,11 +53,19 @@ pub fn Garden.set(edit self, plot: Plot, is_planted: Bool) {
 }
 
 pub fn Garden.growth(self, plot: Plot) -> Growth {
+  // The map draws a hedge just where the islanders' sight is blocked.
+  claim (result is :hedge | :old_hedge) == (@ground.old_hedges + @planted).has(plot)
+
+  // The player may change a plot just where the ground is open.
+  claim if plot.fits(@ground.population) { (result is :bare | :hedge) == @ground.is_open(plot) }
+
   if @planted.has(plot) { return :hedge }
   if @ground.old_hedges.has(plot) { return :old_hedge }
   if @ground.rocks.has(plot) { :rocks } else { :bare }
 }
 
 pub fn Garden.island(self) -> Island {
+  claim result.population == @ground.population and result.hedges == @ground.old_hedges + @planted
+
   Island { population: @ground.population, hedges: @ground.old_hedges + @planted }
 }

@@ -63,6 +63,9 @@ pub fn Plot.fits(self, population: Population) -> Bool {
 }
 
 pub fn all_plots(population: Population) -> List<Plot> {
+  // The map has one control for each plot, so any answer can be planted.
+  claim every plot: Plot { result.count_of(plot) == Int(plot.fits(population)) }
+
   var plots = List<Plot>()
   for viewer in 0..population {
     for hidden in 0..population {

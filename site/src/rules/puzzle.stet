@@ -18,6 +18,9 @@ pub fn Puzzle.new(take worlds: List<World>, take answer: Garden) -> Puzzle {
   require not worlds.is_empty()
   require worlds.all(world => world < world_limit(answer.ground.population))
 
+  // The answer holds the ground, so the rocks and yews are kept too.
+  claim result.worlds == worlds and result.answer == answer
+
   Puzzle { worlds, wanted: Forecast(answer.island()), answer }
 }
 
@@ -53,6 +56,8 @@ pub fn Puzzle.is_solved_by(self, garden: Garden) -> Bool {
 // Cuts each hedge of the answer that makes no difference to the bells.
 pub fn Puzzle.without_spare_hedges(self) -> Puzzle {
   claim result.worlds == @worlds
+  claim result.answer.ground == @answer.ground
+  claim every plot in result.answer.planted { @answer.planted.has(plot) }
   claim every world in @worlds { result.wanted.bells[world] == @wanted.bells[world] }
 
   var leanest = self
