@@ -39,6 +39,21 @@ pub fn Puzzle.first_miss(self, attempt: Forecast) -> Miss? {
   require attempt.island.population == @wanted.island.population
   claim (result is none) == every world in @worlds { attempt.bells[world] == @wanted.bells[world] }
 
+  // The miss is a true one.
+  claim if result is some(miss) {
+    @worlds.has(miss.world)
+      and miss.who < attempt.island.population
+      and miss.wanted == @wanted.bells[miss.world][miss.who]
+      and miss.heard == attempt.bells[miss.world][miss.who]
+      and miss.wanted != miss.heard
+  }
+
+  // It's the first, by rumor and then by islander.
+  claim if result is some(miss) {
+    @worlds.first_where(world => attempt.bells[world] != @wanted.bells[world]) == miss.world
+      and attempt.bells[miss.world][..miss.who] == @wanted.bells[miss.world][..miss.who]
+  }
+
   for world in @worlds {
     for who in 0..attempt.island.population {
       (wanted, heard) = (@wanted.bells[world][who], attempt.bells[world][who])

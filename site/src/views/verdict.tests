@@ -75,3 +75,13 @@ test "choosing a rumor changes the eyes on the map and in the chart, and ends a 
   expect tab.texts(css("#map .name.blue")) == ["Bo", "Dot"]
   expect tab.texts(css(".chart .eyes-blue")) == ["Bo", "Dot"]
 }
+
+test "the verdict names the first wrong bell, and asking why goes to the evening when it rang" {
+  tab = open_tab("/?island=1")
+  toggle(tab, "Cy from Ada")
+  tab.click("Never")
+  expect charted(tab, "heard") == "23-"
+  expect tab.is_visible("Bo rang on evening 3, but should never ring.")
+  tab.click("Ask Bo why")
+  expect tab.is_visible("What Bo believes") and tab.texts(css(".sky")) == ["Evening 3"]
+}
