@@ -37,9 +37,26 @@ pub fn beliefs_of(forecast: Forecast, world: World, who: Islander, day: Int) -> 
   claim has_rung(bells[world][who], day)
     == every other in result.possible { eye_color(other, who) == eye_color(world, who) }
 
+  // What's ruled out is all that fits their sight but not the bells, and nothing else.
+  claim every other: World {
+    (any gone in result.ruled_out { gone.world == other })
+      == (other < bells.size
+        and forecast.island.looks_alike(who, world, other)
+        and not sound_the_same(bells[world], bells[other], day))
+  }
+
+  // The page shows how many there are, so none is listed twice.
+  claim result.possible.all_distinct(other => other)
+  claim result.ruled_out.all_distinct(gone => gone.world)
+
   // Each reason that's given is true.
   claim every gone in result.ruled_out {
     gone.world < bells.size and tells_apart(gone.clue, bells[world], bells[gone.world], day)
+  }
+
+  // No earlier evening would have given a reason.
+  claim every gone in result.ruled_out {
+    gone.world < bells.size and sound_the_same(bells[world], bells[gone.world], gone.clue.evening)
   }
 
   var possible = List<World>(), ruled_out = List<RuledOut>()
@@ -70,6 +87,7 @@ fn first_clue(heard: [Int?], expected: [Int?], day: Int) -> Clue? {
   require heard.size == expected.size and heard.size <= 6
   claim (result is none) == sound_the_same(heard, expected, day)
   claim if result is some(clue) { tells_apart(clue, heard, expected, day) }
+  claim if result is some(clue) { sound_the_same(heard, expected, clue.evening) }
 
   var first: Clue? = none
   for ringer in 0..heard.size {
