@@ -73,13 +73,43 @@ pub fn beliefs_of(forecast: Forecast, world: World, who: Islander, day: Int) -> 
 
 // The possibilities in which `who` has eyes of this color.
 pub fn Beliefs.with_eyes(self, who: Islander, color: Color) -> List<World> {
+  claim every world: World {
+    result.count_of(world)
+      == if eye_color(world, who) == color { @possible.count_of(world) } else { 0 }
+  }
+
   @possible.filter(world => eye_color(world, who) == color)
 }
 
 // The color of someone's eyes, if every possibility agrees on it.
 pub fn Beliefs.known_color(self, who: Islander) -> Color? {
+  claim every known: Color {
+    (result == known)
+      == (not @possible.is_empty() and every world in @possible { eye_color(world, who) == known })
+  }
+
   color = eye_color(try @possible.first(), who)
   if @possible.all(world => eye_color(world, who) == color) { color } else { none }
+}
+
+// The map shows the island as `viewer` knows it.
+pub proof fn knowledge_is_true(
+  forecast: Forecast,
+  world: World,
+  viewer: Islander,
+  who: Islander,
+  day: Int,
+) {
+  require world < forecast.bells.size and day >= 1
+  require viewer < forecast.island.population and who < forecast.island.population
+
+  spec known = beliefs_of(forecast, world, viewer, day).known_color(who)
+
+  claim known is none or known == eye_color(world, who)
+  claim if forecast.island.sees(viewer, who) { known is not none }
+  claim if who == viewer {
+    (known is not none) == has_rung(forecast.bells[world][who], day)
+  }
 }
 
 // The earliest difference, before `day`, between the bells heard and those a possibility expects.

@@ -101,6 +101,13 @@ pub fn Forecast.new(take island: Island) -> Forecast {
 }
 
 pub fn Forecast.ringers(self, world: World, evening: Int) -> List<Islander> {
+  require world < @bells.size
+
+  // Each of that evening's bells is struck once, and no other is.
+  claim every who: Islander {
+    result.count_of(who) == Int(who < @island.population and @bells[world][who] == evening)
+  }
+
   var found = List<Islander>()
   for who, bell in @bells[world] {
     if bell == evening { found.push(who) }
