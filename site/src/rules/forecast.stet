@@ -1,5 +1,7 @@
 // When each bell rings. To work out one world, the islanders have to know what would happen in all
 // the others, so every world is worked out together, an evening at a time.
+import ./chain_proof
+import ./chains { bell_by_law }
 import ./island { Island, Islander, World, eye_color, world_limit }
 
 part forecast_lemmas
@@ -56,11 +58,22 @@ pub spec fn follows_rule(island: Island, bells: [Schedule], day: Int) -> Bool {
   }
 }
 
+// On an island of n people, every bell rings on one of the first n evenings.
+pub spec fn ends_in_time(island: Island, bells: [Schedule]) -> Bool {
+  every world in 1..bells.size {
+    every bell in bells[world] {
+      if bell is some(evening) { 1 <= evening <= island.population }
+    }
+  }
+}
+
 // `bells` has a schedule for each world, and an unused one at 0.
 pub type Forecast { pub readonly island: Island, pub readonly bells: List<Schedule> }
   claim is_complete(@island, @bells)
   // This covers every day that will ever come, so "never" really means never.
   claim every day: Int { follows_rule(@island, @bells, day) }
+  // The page lets the day after evening n stand for the rest of time.
+  claim ends_in_time(@island, @bells)
 
 pub fn Forecast.new(take island: Island) -> Forecast {
   claim result.island == island
@@ -85,6 +98,7 @@ pub fn Forecast.new(take island: Island) -> Forecast {
         silence_lasts(island, bells, day, later)
       }
 
+      proof chain_proof.bells_end_in_time(island, bells)
       return Forecast { island, bells }
     }
 
@@ -98,6 +112,14 @@ pub fn Forecast.new(take island: Island) -> Forecast {
     bells = next
     day += 1
   }
+}
+
+// The bells are those of a second method, which never looks at possibilities.
+pub proof fn bells_follow_chain_law(forecast: Forecast, world: World, who: Islander) {
+  require world < forecast.bells.size and who < forecast.island.population
+  claim forecast.bells[world][who] == bell_by_law(forecast.island, world, who)
+
+  chain_proof.rule_gives_law(forecast.island, forecast.bells, world, who)
 }
 
 pub fn Forecast.ringers(self, world: World, evening: Int) -> List<Islander> {
