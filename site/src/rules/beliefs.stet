@@ -112,6 +112,17 @@ pub proof fn knowledge_is_true(
   }
 }
 
+// The notebook's "Later" tab shows the day after evening n. Nothing is learned after that.
+pub proof fn later_is_forever(forecast: Forecast, world: World, who: Islander, day: Int) {
+  require world < forecast.bells.size and who < forecast.island.population
+  require day > forecast.island.population
+
+  spec shown = beliefs_of(forecast, world, who, forecast.island.population + 1)
+  spec later = beliefs_of(forecast, world, who, day)
+
+  claim every other: World { later.possible.has(other) == shown.possible.has(other) }
+}
+
 // The earliest difference, before `day`, between the bells heard and those a possibility expects.
 fn first_clue(heard: [Int?], expected: [Int?], day: Int) -> Clue? {
   require heard.size == expected.size and heard.size <= 6

@@ -1,9 +1,11 @@
 // Sentences that tell the player what happened.
 import ./beliefs { Clue }
 import ./cast { name_of }
-import ./forecast { Forecast }
+import ./forecast { Forecast, can_deduce }
 import ./island { Island, Islander, Population, World, eye_color }
 import ./puzzle { Miss }
+
+const giving_up = "I’ll never know my color."
 
 pub fn describe_miss(miss: Miss) -> Text {
   did = if miss.heard is some(evening) { "rang on evening {evening}" } else { "never rang" }
@@ -35,11 +37,35 @@ pub fn describe_sight(island: Island, viewer: Islander) -> Text {
 }
 
 pub fn describe_certainty(forecast: Forecast, world: World, who: Islander, day: Int) -> Text {
+  require world < forecast.bells.size and who < forecast.island.population and day >= 1
+  spec island = forecast.island
+  spec eyes = eye_color(world, who).name
+  spec is_sure = can_deduce(island, forecast.bells, world, who, day)
+  spec was_sure = day > 1 and can_deduce(island, forecast.bells, world, who, day - 1)
+
+  claim if is_sure and not was_sure { result == "My eyes must be {eyes}, so I ring tonight!" }
+  claim if was_sure {
+    forecast.bells[world][who] is some(rang)
+      and result == "My eyes are {eyes}. I rang on evening {rang}."
+  }
+
+  claim if not is_sure {
+    result
+      == if day > island.population { giving_up } else { "My eyes could still be either color." }
+  }
+
+  // Nobody gives up who would find out on any day at all.
+  claim if result == giving_up {
+    every other: Int {
+      other < 1 or not can_deduce(island, forecast.bells, world, who, other)
+    }
+  }
+
   color = eye_color(world, who).name
   match forecast.bells[world][who] {
     some(evening) if evening == day => "My eyes must be {color}, so I ring tonight!"
     some(evening) if evening < day => "My eyes are {color}. I rang on evening {evening}."
-    none if day > forecast.island.population => "I’ll never know my color."
+    none if day > forecast.island.population => giving_up
     else => "My eyes could still be either color."
   }
 }

@@ -84,3 +84,18 @@ test "a click on an islander opens their beliefs, and another closes them" {
   tab.click("Ada, blue eyes")
   expect not tab.is_visible("What Ada believes")
 }
+
+test "a bell on the last possible evening isn't taken for never" {
+  tab = open_tab("/?island=10")
+  for hides in ["Fay from Bo", "Bo from Eli", "Ada from Fay"] { toggle(tab, hides) }
+  tab.press_in("Bo, blue eyes", "enter")
+  tab.click(role(:tab, "6"))
+  expect charted(tab, "heard") == "????6?" and tab.count(css(".verdict")) == 0
+  expect tab.texts(css(".musing strong")) == ["My eyes could still be either color."]
+
+  tab.click(role(:tab, "Later"))
+  expect charted(tab, "heard") == "----6-" and tab.is_visible("Right on schedule!")
+  expect tab.texts(css(".musing strong")) == ["I’ll never know my color."]
+  tab.press_in("Eli, blue eyes", "enter")
+  expect tab.texts(css(".musing strong")) == ["My eyes are blue. I rang on evening 6."]
+}
