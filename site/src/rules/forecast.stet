@@ -78,6 +78,10 @@ pub type Forecast { pub readonly island: Island, pub readonly bells: List<Schedu
 pub fn Forecast.new(take island: Island) -> Forecast {
   claim result.island == island
 
+  // No layout that a player draws, or that a link holds, can hang or crash this.
+  claim terminates
+  claim never panics
+
   silence: Schedule = List.filled(island.population, none)
   var bells = List.filled(world_limit(island.population), silence)
   var day = 1
@@ -87,6 +91,10 @@ pub fn Forecast.new(take island: Island) -> Forecast {
     invariant every earlier: Int {
       if earlier < day { follows_rule(island, bells, earlier) }
     }
+
+    // It ends, since no bell comes after evening n.
+    invariant day <= island.population + 1
+    decreases island.population + 1 - day
 
     next = after_evening(island, bells, day)
 
@@ -109,6 +117,7 @@ pub fn Forecast.new(take island: Island) -> Forecast {
     }
 
     proof evening_follows_rule(island, bells, next, day)
+    proof change_is_in_time(island, bells, next, day)
     bells = next
     day += 1
   }
@@ -140,7 +149,7 @@ pub fn Forecast.ringers(self, world: World, evening: Int) -> List<Islander> {
 
 fn after_evening(island: Island, bells: [Schedule], day: Int) -> List<Schedule> {
   proved require is_complete(island, bells)
-  claim is_next(island, bells, result, day)
+  claim is_next(island, bells, result, day) and result[0] == bells[0]
 
   List.filled_by(bells.size, world => List.filled_by(island.population, who => {
     bell = bells[world][who]

@@ -39,3 +39,21 @@ proof fn silence_lasts(island: Island, bells: [Schedule], day: Int, later: Int) 
 
   evening_follows_rule(island, bells, bells, day)
 }
+
+// An evening that adds a bell is one of the first n.
+proof fn change_is_in_time(island: Island, bells: [Schedule], next: [Schedule], day: Int) {
+  require day >= 1 and is_next(island, bells, next, day) and next[0] == bells[0] and next != bells
+  require every earlier in 0..=day { follows_rule(island, next, earlier) }
+  claim day <= island.population
+
+  chain_proof.law_lasts(island, next, day)
+  if day > island.population {
+    prove every world in 1..bells.size {
+      every who in 0..island.population { next[world][who] == bells[world][who] }
+    } by {
+      chains.law_is_prompt(island, world, who)
+    }
+
+    prove every world in 0..bells.size { next[world] == bells[world] }
+  }
+}
