@@ -1,7 +1,8 @@
 // An island that a player has made, and the number that stands for it in a link. It's a number so
 // that the friend who gets the link can't read the answer off it.
+import ./forecast { Forecast }
 import ./garden { Garden, Ground }
-import ./island { Islander, Plot, Population, World, all_plots, world_limit }
+import ./island { Islander, Plot, Population, World, all_plots, eye_color, world_limit }
 import ./puzzle { Puzzle }
 
 pub data Design { population: Population, world: World, hedges: List<Plot> }
@@ -9,10 +10,27 @@ pub data Design { population: Population, world: World, hedges: List<Plot> }
 
 pub fn Design.garden(self) -> Garden { Garden(Ground { population: @population }, @hedges) }
 
-pub fn Design.puzzle(self) -> Puzzle { Puzzle([@world], @garden()).without_spare_hedges() }
+pub fn Design.puzzle(self) -> Puzzle {
+  // The friend is asked for the bells that the sender saw, on ground that's all open.
+  claim result.worlds == [@world] and result.answer.ground == Ground { population: @population }
+  claim result.wanted.bells[@world] == Forecast(@garden().island()).bells[@world]
+
+  Puzzle([@world], @garden()).without_spare_hedges()
+}
 
 // Newcomers have brown eyes. If the last of the blue-eyed leaves, the first islander's turn blue.
 pub fn Design.resized(self, population: Population) -> Design {
+  claim result.population == population
+  claim every plot: Plot {
+    result.hedges.has(plot) == (@hedges.has(plot) and plot.fits(population))
+  }
+
+  spec has_blue = any who in 0..min(population, @population) { eye_color(@world, who) == :blue }
+  claim every who in 0..population {
+    stays_blue = who < @population and eye_color(@world, who) == :blue
+    (eye_color(result.world, who) == :blue) == if has_blue { stays_blue } else { who == 0 }
+  }
+
   Design {
     population,
     world: max(@world % world_limit(population), 1),
@@ -22,6 +40,17 @@ pub fn Design.resized(self, population: Population) -> Design {
 
 // Returns none if that would leave nobody with blue eyes.
 pub fn Design.with_eyes_changed(self, who: Islander) -> Design? {
+  require who < @population
+  claim (result is none)
+    == every other in 0..@population { (eye_color(@world, other) == :blue) == (other == who) }
+  claim if result is some(changed) {
+    changed.population == @population
+      and changed.hedges == @hedges
+      and every other in 0..@population {
+        (eye_color(changed.world, other) != eye_color(@world, other)) == (other == who)
+      }
+  }
+
   Design { ..self, world: try World.of(@world ^ (1 << who)) }
 }
 
