@@ -55,9 +55,29 @@ pub fn Design.with_eyes_changed(self, who: Islander) -> Design? {
 }
 
 // From the lowest bit up, a code has 3 bits of population, 6 of eyes, and one for each plot.
+spec fn stands_for(code: Int, design: Design) -> Bool {
+  plots = all_plots(design.population)
+  code >= 0
+    and (code & 0b111) == design.population
+    and ((code >> 3) & 0b111111) == design.world
+    and (code >> (9 + plots.size)) == 0
+    and every i, plot in plots { is_set(code, 9 + i) == design.hedges.has(plot) }
+}
+
+spec fn is_set(code: Int, at: Int) -> Bool { at >= 0 and ((code >> at) & 1) == 1 }
+
 pub fn Design.code(self) -> Int {
+  claim stands_for(result, self)
+
   var code = @population | (@world << 3)
-  for i, plot in all_plots(@population) {
+  plots = all_plots(@population)
+  for i, plot in plots {
+    invariant 0 <= code < 1 << 39
+      and (code >> (9 + i)) == 0
+      and (code & 511) == (@population | (@world << 3))
+    invariant every done in 0..i { is_set(code, 9 + done) == @hedges.has(plots[done]) }
+
+    proof bit_is_added(code, 9 + i)
     if @hedges.has(plot) { code |= 1 << (9 + i) }
   }
 
@@ -65,6 +85,14 @@ pub fn Design.code(self) -> Int {
 }
 
 pub fn Design.from_code(code: Int) -> Design? {
+  claim if result is some(design) {
+    stands_for(code, design) and every plot in design.hedges { plot.fits(design.population) }
+  }
+
+  claim every design: Design {
+    if stands_for(code, design) { result is not none }
+  }
+
   population = try Population.of(code & 0b111)
   world = try World.of((code >> 3) & 0b111111)
   plots = all_plots(population)
@@ -72,8 +100,34 @@ pub fn Design.from_code(code: Int) -> Design? {
 
   var hedges = List<Plot>()
   for i, plot in plots {
+    invariant every hedge in hedges { plots[..i].has(hedge) }
+    invariant every done in 0..i { is_set(code, 9 + done) == hedges.has(plots[done]) }
+
+    prove not plots[..i].has(plot)
     if ((code >> (9 + i)) & 1) == 1 { hedges.push(plot) }
   }
 
+  prove every plot in hedges { plots.has(plot) and plot.fits(population) }
   Design { population, world, hedges }
+}
+
+// A link, or a saved island, keeps the people, their eyes and every hedge.
+pub proof fn code_reads_back(sent: Design) {
+  claim Design.from_code(sent.code()) is some(received)
+    and received.population == sent.population
+    and received.world == sent.world
+    and every plot: Plot {
+      received.hedges.has(plot) == (sent.hedges.has(plot) and plot.fits(sent.population))
+    }
+}
+
+// One step of `Design.code`. The largest code has 9 + 30 bits.
+proof fn bit_is_added(code: Int, at: Int) {
+  require 0 <= code < 1 << 39 and 9 <= at < 39 and (code >> at) == 0
+
+  spec next = code | (1 << at)
+  claim 0 <= next < 1 << 39 and (next & 511) == (code & 511)
+  claim (next >> (at + 1)) == 0 and (code >> (at + 1)) == 0
+  claim is_set(next, at) and not is_set(code, at)
+  claim every lower in 0..39 { lower == at or is_set(next, lower) == is_set(code, lower) }
 }

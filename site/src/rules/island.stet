@@ -65,6 +65,7 @@ pub fn Plot.fits(self, population: Population) -> Bool {
 pub fn all_plots(population: Population) -> List<Plot> {
   // The map has one control for each plot, so any answer can be planted.
   claim every plot: Plot { result.count_of(plot) == Int(plot.fits(population)) }
+  claim result.size == population * (population - 1)
 
   var plots = List<Plot>()
   for viewer in 0..population {
