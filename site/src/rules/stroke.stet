@@ -48,6 +48,11 @@ pub fn Stroke.is_tap(self) -> Bool {
 
 // A stroke that meets a hedge first cuts all that it touches, and any other plants.
 pub fn Stroke.applied_to(self, take garden: Garden) -> Garden {
+  claim result.ground == old garden.ground
+  claim every plot: Plot {
+    @plots.has(plot) or result.planted.has(plot) == (old garden).planted.has(plot)
+  }
+
   first = @plots.first() else return garden
   is_planting = not garden.planted.has(first)
   for plot in @plots { garden.set(plot, is_planting) }

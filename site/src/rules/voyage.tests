@@ -1,8 +1,15 @@
 import ./chain_law { schedule_by_law }
 
 test "a discovered puzzle needs planting, has bells, and has an answer that works" {
-  weather = each(Weather.calm, Weather.choppy, Weather.stormy)
-  puzzle = discover(weather, u32(each(0..20)))
+  expect_fair(each(Weather.calm, Weather.choppy, Weather.stormy), u32(each(0..20)))
+}
+
+test "so does the puzzle of any seed that a link could hold" (weather: Weather, seed: u32) {
+  expect_fair(weather, seed)
+}
+
+fn expect_fair(weather: Weather, seed: u32) {
+  puzzle = discover(weather, seed)
   expect Set.of(puzzle.worlds).size == weather.rumors
   expect not puzzle.is_solved_by(Garden(puzzle.answer.ground, []))
   for world in puzzle.worlds {

@@ -27,6 +27,10 @@ pub live is_won = days.is_over and @puzzle is not none and @miss is none
 pub live can_undo = @history.can_undo()
 pub live can_redo = @history.can_redo()
 
+// The proofs are about whatever values they're given, so every page test checks after each event
+// that the hedges and eyes being judged belong to this puzzle.
+tested claim if @puzzle is some(it) { @garden.ground == it.answer.ground and it.worlds.has(@world) }
+
 task record_win {
   run while @is_won
 
