@@ -49,3 +49,11 @@ pub fn charted(tab: BrowserTab, mark: Str) -> Text {
     })
     .join("")
 }
+
+// The initials of the blue-eyed in each row of a list.
+pub fn listed(tab: BrowserTab, rows: Str) -> List<Text> {
+  List.filled_by(
+    tab.count(css(rows)),
+    i => tab.texts(css("{rows}:nth-of-type({i + 1}) .eyes-blue")).join(""),
+  )
+}

@@ -1,17 +1,9 @@
 import test_tabs { BrowserTab, css, open_tab, role }
 
-import ../playing { charted, count_hedges, draw, toggle }
+import ../playing { charted, count_hedges, draw, listed, toggle }
 import ../rules/layout { spot }
 
 with test_tabs
-
-// The initials of the blue-eyed in each row of a list.
-fn listed(tab: BrowserTab, rows: Str) -> List<Text> {
-  List.filled_by(
-    tab.count(css(rows)),
-    i => tab.texts(css("{rows}:nth-of-type({i + 1}) .eyes-blue")).join(""),
-  )
-}
 
 fn open_ada() -> BrowserTab {
   tab = open_tab("/")
