@@ -1,3 +1,4 @@
+import ./cast { name_of }
 import ./chain_law { schedule_by_law }
 import ./island { Island, Plot, all_plots }
 import ./puzzle { Puzzle }
@@ -7,6 +8,17 @@ test "each level's answer can be planted in full, and solves it" {
   puzzle = level.puzzle()
   expect puzzle.par() == level.par()
   expect puzzle.is_solved_by(puzzle.answer)
+}
+
+test "each level has the rocks and yews that are written down, and no plot has both" {
+  level = levels[each(0..levels.size)]
+  ground = level.puzzle().answer.ground
+  for plot in all_plots(level.population) {
+    word = name_of(plot.viewer).first_bytes(1) + name_of(plot.hidden).first_bytes(1)
+    expect ground.rocks.has(plot) == level.rocks.contains(word)
+    expect ground.old_hedges.has(plot) == level.old_hedges.contains(word)
+    expect not (ground.rocks.has(plot) and ground.old_hedges.has(plot))
+  }
 }
 
 test "no level can be solved in fewer hedges than its par" {

@@ -67,3 +67,12 @@ test "Redo forgets the bells too" {
   tab.click("Redo")
   expect charted(tab, "heard") == "???" and tab.count(css(".verdict")) == 0
 }
+
+test "the chart tells a screen reader which bells were right" {
+  tab = open_tab("/")
+  toggle(tab, "Cy from Ada")
+  tab.click("Never")
+  expect charted(tab, "mark[aria-label='As wanted']") == "2??"
+  expect charted(tab, "mark[aria-label='Wanted']") == "?-3"
+  expect charted(tab, "mark[aria-label='Not wanted']") == "?3-"
+}

@@ -91,3 +91,19 @@ test "a bell on the last possible evening isn't taken for never" {
   tab.press_in("Eli, blue eyes", "enter")
   expect tab.texts(css(".musing strong")) == ["My eyes are blue. I rang on evening 6."]
 }
+
+test "inside a possibility, an islander speaks of that one's eyes and bells" {
+  tab = open_ada()
+  tab.click("Suppose that only Bo has blue eyes")
+  tab.press_in("Bo, blue eyes", "enter")
+  expect tab.texts(css(".musing strong")) == ["My eyes must be blue, so I ring tonight!"]
+}
+
+test "someone who sees nobody says so, and lists what they ruled out last at the top" {
+  tab = open_ada()
+  toggle(tab, "Cy from Ada")
+  tab.click(role(:tab, "3"))
+  expect tab.texts(css(".musing"))
+    == ["I can’t see anyone. My eyes must be blue, so I ring tonight!"]
+  expect listed(tab, ".discard") == ["BC", "B", "C"]
+}

@@ -85,3 +85,26 @@ test "the verdict names the first wrong bell, and asking why goes to the evening
   tab.click("Ask Bo why")
   expect tab.is_visible("What Bo believes") and tab.texts(css(".sky")) == ["Evening 3"]
 }
+
+test "asking why goes to the earlier of the wanted evening and the real one" {
+  tab = open_tab("/?island=1")
+  tab.click("Never")
+  tab.click("Ask Ada why")
+  expect charted(tab, "heard") == "122" and tab.texts(css(".sky")) == ["Evening 1"]
+
+  toggle(tab, "Bo from Ada")
+  toggle(tab, "Cy from Ada")
+  tab.click("Never")
+  tab.click("Ask Ada why")
+  expect charted(tab, "heard") == "3--" and tab.texts(css(".sky")) == ["Evening 2"]
+}
+
+// The sender silenced three islanders with a loop of three hedges, where two are enough.
+test "beating a gift's par earns a star too" {
+  tab = open_tab("/?island=gift-12811")
+  toggle(tab, "Bo from Ada")
+  toggle(tab, "Ada from Bo")
+  tab.click("Never")
+  expect tab.texts(css(".tally > *")) == ["2 hedges", "Par 3"]
+  expect tab.count(css(".verdict.solved h3 svg")) == 1 and tab.count(css(".verdict p")) == 0
+}
