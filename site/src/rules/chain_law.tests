@@ -1,5 +1,5 @@
 // A second way to get a schedule, which never looks at possibilities and so shares no reasoning
-// with the forecast.
+// with the forecast. chains.stet states the same law for proofs, and shares no code with this.
 //
 // Follow the hedges from the blue-eyed islanders, to those they can't see, to those whom they can't
 // see, and so on. That's the chain. If it has a loop, nobody rings. Otherwise, if it has n people,

@@ -13,10 +13,6 @@ spec fn agree_before(island: Island, a: World, b: World, day: Int) -> Bool {
   }
 }
 
-spec fn is_silent_before(island: Island, world: World, day: Int) -> Bool {
-  has_loop(island, chain_of(island, world)) or headcount(chain_of(island, world)) >= day
-}
-
 // The two differ in the eyes of `who`, and in none that `who` can see.
 spec fn differ_unseen(island: Island, who: Islander, a: Group, b: Group) -> Bool {
   is_in(who, a) != is_in(who, b) and every other in 0..island.population {
@@ -27,9 +23,6 @@ spec fn differ_unseen(island: Island, who: Islander, a: Group, b: Group) -> Bool
 proof fn sight_is_membership(island: Island, who: Islander, a: World, b: World) {
   claim differ_unseen(island, who, a, b)
     == (island.looks_alike(who, a, b) and eye_color(a, who) != eye_color(b, who))
-
-  group.blue_eyes_are_members(a)
-  group.blue_eyes_are_members(b)
 }
 
 // If a leader's eyes were brown, the chain would be shorter, and someone would have rung already.
@@ -43,13 +36,9 @@ proof fn leader_is_sure(island: Island, world: World, other: World, who: Islande
   rest = group_where(it => is_in(it, chain) and it != who)
   prove is_in(who, chain) and not is_in(who, rest)
   prove is_closed(island, rest)
-  prove not is_within(world, rest)
-  prove is_in(who, world)
   group.fits_island(other, island.population)
   prove is_within(other, rest)
-  prove is_within(shorter, rest)
   group.part_is_smaller(shorter, chain)
-  prove not has_loop(island, shorter)
   chains.someone_leads(island, other)
 }
 
@@ -63,18 +52,13 @@ proof fn outsider_is_sure(island: Island, world: World, other: World, who: Islan
   (chain, imagined) = (chain_of(island, world), chain_of(island, other))
   chains.chain_fits(island, world)
   chains.someone_leads(island, world)
-  prove not has_loop(island, imagined) and headcount(imagined) <= headcount(chain)
   chains.someone_leads(island, other)
-  prove headcount(imagined) == headcount(chain)
-  prove every it: Islander {
-    if is_in(it, chain) and not is_hidden(island, chain, it) { is_in(it, imagined) }
-  } by {
-    prove bell_by_law(island, world, it) == headcount(chain)
-    prove bell_by_law(island, other, it) == headcount(chain)
-  }
 
+  // The first bells came on the same evening, so the chains are as long as each other.
+  prove headcount(imagined) == headcount(chain)
+
+  // They have the same leaders, so one holds the other.
   chains.leaders_reach_all(island, chain, imagined)
-  group.part_is_smaller(chain, imagined)
 }
 
 // The possibility that keeps `who` in doubt the longest: their own color is the other one, and all
@@ -104,7 +88,6 @@ proof fn blue_eyed_doubt(island: Island, world: World, who: Islander, day: Int) 
   other = rival(island, world, who)
   (chain, imagined) = (chain_of(island, world), chain_of(island, other))
   prove is_within(other, chain)
-  prove is_within(imagined, chain)
   rejoined = group_where(it => it == who or is_in(it, imagined))
   prove is_within(world, rejoined) and is_closed(island, rejoined)
   prove is_within(chain, rejoined)
@@ -112,30 +95,18 @@ proof fn blue_eyed_doubt(island: Island, world: World, who: Islander, day: Int) 
   group.only_zero_is_empty(imagined)
   empty_chain(island)
   if is_hidden(island, chain, who) {
-    prove is_hidden(island, imagined, who)
     group.part_is_smaller(imagined, chain)
-    group.part_is_smaller(chain, imagined)
+
+    // A hedge brings them into the chain, whatever their color.
     prove chain == imagined
   } else {
+    // Only they have left the chain.
     group.one_more(imagined, chain, who)
     loop_is_kept(island, chain, imagined, who)
-    prove other != 0
-    silent_worlds_agree(island, world, other, day)
   }
 }
 
-proof fn empty_chain(island: Island) {
-  claim chain_of(island, 0) == 0 and not has_loop(island, 0)
-
-  group.only_zero_is_empty(0)
-  prove is_within(0, 0) and is_closed(island, 0)
-  group.only_zero_is_empty(chain_of(island, 0))
-  prove every ring: Group {
-    if is_within(ring, 0) { ring == 0 }
-  } by {
-    group.only_zero_is_empty(ring)
-  }
-}
+proof fn empty_chain(island: Island) { claim chain_of(island, 0) == 0 and not has_loop(island, 0) }
 
 // Someone who isn't hidden is in no loop, so leaving them out breaks none.
 proof fn loop_is_kept(island: Island, chain: Group, rest: Group, who: Islander) {
@@ -145,15 +116,6 @@ proof fn loop_is_kept(island: Island, chain: Group, rest: Group, who: Islander) 
   }
 
   claim if has_loop(island, chain) { has_loop(island, rest) }
-
-  prove every ring: Group {
-    if is_within(ring, chain) and is_loop(island, ring) { is_within(ring, rest) }
-  }
-}
-
-proof fn silent_worlds_agree(island: Island, a: World, b: World, day: Int) {
-  require is_silent_before(island, a, day) and is_silent_before(island, b, day)
-  claim agree_before(island, a, b, day)
 }
 
 // In the rival, the chain is the same, or else it's longer and both worlds have been silent.
@@ -164,18 +126,8 @@ proof fn brown_eyed_doubt(island: Island, world: World, who: Islander, day: Int)
 
   other = rival(island, world, who)
   (chain, imagined) = (chain_of(island, world), chain_of(island, other))
-  prove is_in(who, other)
-  group.only_zero_is_empty(other)
   prove is_within(world, imagined)
   group.part_is_smaller(chain, imagined)
-  if is_in(who, chain) {
-    prove is_within(other, chain)
-    group.part_is_smaller(imagined, chain)
-    prove chain == imagined
-  } else {
-    prove if has_loop(island, chain) { has_loop(island, imagined) }
-    silent_worlds_agree(island, world, other, day)
-  }
 }
 
 // Up to the end of `day`, the bells are those of the law.
@@ -207,7 +159,6 @@ proof fn sure_when_due(island: Island, bells: [Schedule], world: World, who: Isl
         not sound_the_same(bells[world], bells[other], day)
       }
     } by {
-      sight_is_membership(island, who, world, other)
       sounds_as_law(island, bells, world, other, day)
       if is_in(who, chain_of(island, world)) {
         leader_is_sure(island, world, other, who)
@@ -226,7 +177,6 @@ proof fn sure_when_due(island: Island, bells: [Schedule], world: World, who: Isl
     group.fits_island(world, island.population)
     group.fits_island(other, island.population)
     sight_is_membership(island, who, world, other)
-    sounds_as_law(island, bells, world, other, day)
   }
 }
 
@@ -237,15 +187,7 @@ pub proof fn law_lasts(island: Island, bells: [Schedule], day: Int) {
   decreases day
   claim follows_law(island, bells, day)
 
-  prove follows_rule(island, bells, day)
-
-  if day == 0 {
-    prove every world in 1..bells.size {
-      every who in 0..island.population { not has_rung(bell_by_law(island, world, who), 0) }
-    } by {
-      chains.law_is_prompt(island, world, who)
-    }
-  } else {
+  if day > 0 {
     law_lasts(island, bells, day - 1)
     prove every world in 1..bells.size {
       every who in 0..island.population {
@@ -263,19 +205,8 @@ pub proof fn rule_gives_law(island: Island, bells: [Schedule], world: World, who
   claim bells[world][who] == bell_by_law(island, world, who)
 
   chains.law_is_prompt(island, world, who)
-  law_lasts(island, bells, max(bells[world][who] else 0, island.population))
-}
-
-pub proof fn bells_end_in_time(island: Island, bells: [Schedule]) {
-  require is_complete(island, bells) and every day: Int { follows_rule(island, bells, day) }
-  claim forecast.ends_in_time(island, bells)
-
-  prove every world in 1..bells.size {
-    every who in 0..island.population {
-      if bells[world][who] is some(evening) { 1 <= evening <= island.population }
-    }
-  } by {
-    rule_gives_law(island, bells, world, who)
-    chains.law_is_prompt(island, world, who)
+  law_lasts(island, bells, island.population)
+  if bells[world][who] is some(evening) and evening > island.population {
+    law_lasts(island, bells, evening)
   }
 }

@@ -67,14 +67,8 @@ pub proof fn chain_fits(island: Island, world: World) {
   claim chain_of(island, world) != 0
   claim 1 <= headcount(chain_of(island, world)) <= island.population
 
-  chain = chain_of(island, world)
-  everyone = group_where(who => who < island.population)
   group.fits_island(world, island.population)
-  prove is_within(world, everyone) and is_closed(island, everyone)
-  prove is_within(chain, everyone)
-  group.fits_island(chain, island.population)
   group.only_zero_is_empty(world)
-  group.only_zero_is_empty(chain)
 }
 
 // A chain that leaves someone outside it is short enough for their bell to come in time.
@@ -83,9 +77,6 @@ pub proof fn law_is_prompt(island: Island, world: World, who: Islander) {
   claim if bell_by_law(island, world, who) is some(evening) { 1 <= evening <= island.population }
 
   chain_fits(island, world)
-  everyone = group_where(other => other < island.population)
-  group.fits_island(everyone, island.population)
-  group.part_is_smaller(chain_of(island, world), everyone)
 }
 
 // Unless there's a loop, someone in the chain rings.
@@ -98,6 +89,8 @@ pub proof fn someone_leads(island: Island, world: World) {
   chain = chain_of(island, world)
   chain_fits(island, world)
   prove is_within(chain, chain)
+
+  // If all of them were hidden, the chain itself would be a loop.
   prove not is_loop(island, chain)
 }
 
@@ -113,6 +106,4 @@ pub proof fn leaders_reach_all(island: Island, chain: Group, reached: Group) {
   rest = group_where(who => is_in(who, chain) and not is_in(who, reached))
   prove is_within(rest, chain)
   prove not is_loop(island, rest)
-  prove rest == 0
-  group.only_zero_is_empty(rest)
 }

@@ -75,7 +75,6 @@ pub fn Design.code(self) -> Int {
     invariant 0 <= code < 1 << 39
       and (code >> (9 + i)) == 0
       and (code & 511) == (@population | (@world << 3))
-    invariant every done in 0..i { is_set(code, 9 + done) == @hedges.has(plots[done]) }
 
     proof bit_is_added(code, 9 + i)
     if @hedges.has(plot) { code |= 1 << (9 + i) }
@@ -101,7 +100,6 @@ pub fn Design.from_code(code: Int) -> Design? {
   var hedges = List<Plot>()
   for i, plot in plots {
     invariant every hedge in hedges { plots[..i].has(hedge) }
-    invariant every done in 0..i { is_set(code, 9 + done) == hedges.has(plots[done]) }
 
     prove not plots[..i].has(plot)
     if ((code >> (9 + i)) & 1) == 1 { hedges.push(plot) }

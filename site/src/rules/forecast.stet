@@ -106,7 +106,6 @@ pub fn Forecast.new(take island: Island) -> Forecast {
         silence_lasts(island, bells, day, later)
       }
 
-      proof chain_proof.bells_end_in_time(island, bells)
       return Forecast { island, bells }
     }
 

@@ -53,7 +53,5 @@ proof fn change_is_in_time(island: Island, bells: [Schedule], next: [Schedule], 
     } by {
       chains.law_is_prompt(island, world, who)
     }
-
-    prove every world in 0..bells.size { next[world] == bells[world] }
   }
 }

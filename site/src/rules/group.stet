@@ -46,10 +46,6 @@ spec fn group_of(ada: Bool, bo: Bool, cy: Bool, dot: Bool, eli: Bool, fay: Bool)
   Int(ada) + 2 * Int(bo) + 4 * Int(cy) + 8 * Int(dot) + 16 * Int(eli) + 32 * Int(fay)
 }
 
-pub proof fn blue_eyes_are_members(world: World) {
-  claim every who: Islander { (eye_color(world, who) == :blue) == is_in(who, world) }
-}
-
 pub proof fn only_zero_is_empty(group: Group) {
   claim (group == 0) == every who: Islander { not is_in(who, group) }
   claim (group == 0) == (headcount(group) == 0)
