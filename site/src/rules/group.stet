@@ -1,5 +1,5 @@
 // Sets of islanders, for proofs.
-import ./island { Islander, Population, World, eye_color, world_limit }
+import ./island { Islander, Population, world_limit }
 
 // A group has a bit set for each member, so a world is also the group of its blue-eyed islanders.
 pub type Group = Int where 0 <= it < 64

@@ -78,6 +78,11 @@ pub fn all_plots(population: Population) -> List<Plot> {
 }
 
 pub fn Island.sees(self, viewer: Islander, other: Islander) -> Bool {
+  // A hedge works one way.
+  claim result
+    == (viewer != other
+      and every hedge in @hedges { hedge.viewer != viewer or hedge.hidden != other })
+
   viewer != other and not @hedges.has(Plot { viewer, hidden: other })
 }
 

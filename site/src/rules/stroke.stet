@@ -53,6 +53,11 @@ pub fn Stroke.applied_to(self, take garden: Garden) -> Garden {
     @plots.has(plot) or result.planted.has(plot) == (old garden).planted.has(plot)
   }
 
+  claim every plot in @plots {
+    is_cutting = (old garden).planted.has(@plots[0])
+    result.planted.has(plot) == (not is_cutting and result.ground.is_open(plot))
+  }
+
   first = @plots.first() else return garden
   is_planting = not garden.planted.has(first)
   for plot in @plots { garden.set(plot, is_planting) }
