@@ -29,28 +29,51 @@ The browser keeps your stars for the twenty puzzles, and your own island. A puzz
 
 ## What's proved
 
+**The bells**
 - For any hedges and eyes, and on every day without end, an islander has rung exactly when rule 1 says, going only by the bells of earlier evenings. So a schedule's "never" means never.
 - The possibilities considered are all the colorings with at least one pair of blue eyes.
-- What an islander believes is exactly what fits their sight and the bells so far. It always includes the truth, and is down to one color of their own just when they've rung or will that evening. Each reason that's worked out for dropping a possibility is true.
-- A puzzle's target is the schedule of a layout whose planted hedges are all on open ground. An attempt's bells are accepted exactly when they match it in every rumor. Trimming spare hedges from an answer doesn't change its target.
-- No hedge is planted on rocks, on a yew or twice, and planting or cutting one leaves the others alone.
-- Adding a win to the record never makes any level's best worse.
+- On an island of *n* people, no bell comes after evening *n*, and nobody's possibilities change after the day that follows. So the chart's "Never" column and the "Later" tab can stand for the rest of time.
+- The schedules agree with a second method that never looks at possibilities (chains.stet, which is a spoiler).
+- Working out the bells always ends, and never panics.
+- An evening's list of ringers has each of its bells once, and no other.
 
-These are about the functions in site/src/rules, when they return. That they always finish is only tested.
+**The beliefs**
+- What an islander believes is exactly what fits their sight and the bells so far. It always includes the truth, and is down to one color of their own just when they've rung or will that evening.
+- What they've ruled out is exactly what fits their sight but not the bells. The reason for each is true, and comes from the earliest evening that gave one.
+- Neither list repeats a possibility, and each one that's believed is put under the right color, once.
+- A color that an islander knows is the true one. They know the color of everyone they see, and their own just when they've rung or will that evening.
+- What they say of their own color is true. Nobody says "I'll never know my color" who could deduce it on any day.
+
+**The puzzles**
+- A puzzle's target is the schedule of a layout whose planted hedges are all on open ground. Making a puzzle keeps its rumors, rocks and yews. So does trimming its answer, which also keeps its target and adds no hedge. That trimming cuts anything is only tested.
+- An attempt's bells are accepted exactly when they match the target in every rumor. Otherwise the miss is the first bell that differs, with the evenings when it was really wanted and heard.
+- No hedge is planted on rocks, on a yew or twice, and every hedge that's asked for on open ground is planted. Planting or cutting one leaves the others alone. A stroke plants or cuts just the plots that it touched. Finding those is only tested.
+- Adding a win to the record makes that level's best the fewer of its old best and this win's hedges, and changes no other level. A level has a star just when its best is within par. That the page records only real wins, with the right level and count, is only tested.
+
+**Your own island**
+- Its number reads back as the same people, eyes and hedges. The puzzle that's made from it asks for the bells that it gives. Putting that number in an address, and saving it, are only tested.
+- Changing someone's eyes changes nothing else, and is refused just when they're the last blue pair. Changing the number of islanders keeps the hedges and eyes of those who stay, except that Ada's turn blue if nobody else's would be.
+
+**Where the proofs stop.** They're about the functions in site/src/rules, when they return, and only working out the bells is proved always to return. They say nothing of which values the page passes to those functions, or of how it draws their answers. The claims use `eye_color` and `Level.par` as the code does, so read those as part of the rules.
+
+## What's checked as it runs
+
+A world or an islander has to belong to the island that it's used with, and a puzzle needs at least one rumor. A call that broke one of those would panic. A link or a saved number that isn't a real island is refused.
 
 ## What's only tested
 
-- The schedules agree with a second method that never looks at possibilities (chain_law.tests, which is a spoiler). That's tried for every layout of up to four islanders, and for generated ones of up to six.
-- No bell comes later than evening *n* on an island of *n* people. The chart's "Never" column relies on that.
-- Each of the twenty pars is the fewest hedges possible. For a generated or shared puzzle, par can be reached, and might be beaten.
-- A generated puzzle needs some planting, and links read back as the island that they were made from.
-- Everything on the page: the map, the chart, the beliefs and their wording, strokes by mouse and finger, the keyboard, undo, saving and narrow screens. One test plays the whole game. Of the sound, only that it raises no error is tested. The hints and lessons aren't tested.
+- Links keep their meaning. links.tests fixes each part of a gift's number, and the puzzles of seven gifts, three levels and over a hundred seeds of each weather. returning.tests opens old links and saves in the page itself. If one of those fails, mend the code and not the answer.
+- Each of the twenty pars is the fewest hedges possible, and each level has the rocks and yews that are written for it. For a generated or shared puzzle, par can be reached, and might be beaten.
+- Generating a puzzle ends, and gives one that has bells and needs some planting.
+- The chart, the map and the notebook agree with a plain model on every day of 17 islands (any_island.tests).
+- After each event of every page test, the ground and the rumor being played are the puzzle's own.
+- The rest of the page: the verdict, the other wording, strokes by mouse and finger, the keyboard, undo, saving, several tabs that win at once, and narrow screens. One test plays the whole game. Of the sound, only that it raises no error is tested, and not which notes are played. The hints and lessons aren't tested.
 
 ## The code
 
 | In site/src | What it has |
 |-|-|
-| rules/ | Plain functions and their claims. Start with forecast.stet. |
+| rules/ | Plain functions and their claims. Start with forecast.stet. group.stet, chains.stet and chain_proof.stet are only for proofs. |
 | state/ | The page's vars, and what changes them. |
 | views/ | The HTML and SVG, each with its styles, and the page tests. |
 
