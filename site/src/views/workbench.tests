@@ -54,3 +54,12 @@ test "a friend gets the bells without the hedges" {
   let_days_pass(friend)
   expect friend.is_visible("Right on schedule!")
 }
+
+test "a tab that was left open doesn't erase what's been planted in another" {
+  (forgotten, busy) = (open_tab("/?island=own"), open_tab("/?island=own"))
+  toggle(busy, "Bo from Ada")
+  toggle(busy, "Cy from Ada")
+  toggle(forgotten, "Ada from Fay")
+  busy.reload()
+  expect count_hedges(busy) == 3
+}
