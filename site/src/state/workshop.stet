@@ -5,12 +5,16 @@ import ../rules/design { Design }
 import ../rules/island { Islander, Population }
 import ./game
 import ./saved
+import ./travel
 
 pub live design = Design {
   population: game.population,
   world: game.world,
   hedges: game.garden.planted,
 }
+
+// A change saves the whole island, so a tab that showed an older one would erase newer work.
+tested claim if travel.here == :workshop { @design.code() == saved.own_design().code() }
 
 pub fn open(next: Design) {
   game.begin(none, next.garden(), next.world)
