@@ -16,6 +16,7 @@ live record_slot = storage.slot("record", Record {})
 live drafts = storage.slot("drafts", Map<Text, List<Plot>>(), area: :tab)
 
 pub live awards = levels.map(level => @record_slot.value.award(level))
+pub live own_design = Design.from_code(@design_code.value) else first_design
 
 pub fn record_win(place: Place, hedges: Int) {
   level = place.as_level() else return
@@ -28,6 +29,8 @@ pub fn keep_draft(place: Place, planted: List<Plot>) {
   @drafts.change(it => it[place.slug()] = planted)
 }
 
-pub fn own_design() -> Design { Design.from_code(@design_code.value) else first_design }
-
-pub fn keep_design(design: Design) { @design_code.set(design.code()) }
+// A tab that was frozen may have missed a newer island. That one then stands, and is shown.
+pub fn keep_design(design: Design) {
+  (last_seen, code) = (@design_code.value, design.code())
+  @design_code.change(it => if it == last_seen { it = code })
+}

@@ -14,15 +14,23 @@ pub live design = Design {
 }
 
 // A change saves the whole island, so a tab that showed an older one would erase newer work.
-tested claim if travel.here == :workshop { @design.code() == saved.own_design().code() }
+tested claim if travel.here == :workshop { @design.code() == saved.own_design.code() }
 
-pub fn open(next: Design) {
-  game.begin(none, next.garden(), next.world)
-  saved.keep_design(next)
+pub fn open(next: Design) { game.begin(none, next.garden(), next.world) }
+
+// Opening it afresh also forgets the steps to undo, which would take back the other tab's work.
+task follow_other_tabs {
+  restart on saved.own_design
+
+  if travel.here == :workshop and saved.own_design.code() != @design.code() {
+    open(saved.own_design)
+  }
 }
 
 pub fn resize(population: Population) {
-  if population != game.population { open(@design.resized(population)) }
+  if population == game.population { return }
+  open(@design.resized(population))
+  game.after_change()
 }
 
 pub fn change_eyes(who: Islander) {

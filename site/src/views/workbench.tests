@@ -1,4 +1,4 @@
-import test_tabs { css, open_tab }
+import test_tabs { css, open_tab, role }
 
 import ../playing { charted, count_hedges, let_days_pass, toggle }
 
@@ -62,4 +62,40 @@ test "a tab that was left open doesn't erase what's been planted in another" {
   toggle(forgotten, "Ada from Fay")
   busy.reload()
   expect count_hedges(busy) == 3
+}
+
+test "nor does a tab that slept through the planting" {
+  tab = open_tab("/?island=own")
+  toggle(tab, "Dot from Cy")
+  tab.store(:local, "design", "17179869870", is_heard: false)
+  tab.click(each("Undo", "2 islanders"))
+  expect tab.stored(:local, "design") == "17179869870"
+  expect count_hedges(tab) == 2 and tab.is_disabled("Undo") and tab.is_disabled("Redo")
+}
+
+test "when nothing can be saved, the page says so and the island can still be worked on" {
+  tab = open_tab("/?island=own")
+  toggle(tab, "Bo from Ada")
+  tab.set_storage_full(true)
+  for hides in ["Cy from Ada", "Dot from Ada"] { toggle(tab, hides) }
+  expect count_hedges(tab) == 3 and tab.has_text(role(:alert), "couldn't be saved")
+  tab.set_storage_full(false)
+  toggle(tab, "Eli from Ada")
+  tab.reload()
+  expect count_hedges(tab) == 4
+}
+
+test "a puzzle isn't disturbed when the island is changed in another tab" {
+  (puzzle, own) = (open_tab("/?island=1"), open_tab("/?island=own"))
+  toggle(puzzle, "Bo from Ada")
+  own.click("4 islanders")
+  expect charted(puzzle, "wanted") == "2-3" and puzzle.is_enabled("Undo")
+}
+
+// A later version of the page might be able to read it.
+test "just looking at the island doesn't overwrite a saved one that can't be read" {
+  tab = open_tab("/")
+  tab.store(:local, "design", "7")
+  tab.visit("/?island=own")
+  expect tab.stored(:local, "design") == "7"
 }
