@@ -99,3 +99,13 @@ test "just looking at the island doesn't overwrite a saved one that can't be rea
   tab.visit("/?island=own")
   expect tab.stored(:local, "design") == "7"
 }
+
+test "Undo brings back those who left, with their eyes and hedges" {
+  tab = open_tab("/?island=own")
+  toggle(tab, "Fay from Ada")
+  tab.click("2 islanders")
+  tab.press("ctrl+z")
+  expect tab.texts(css("#map .name.blue")) == ["Ada", "Cy", "Eli"] and count_hedges(tab) == 1
+  tab.reload()
+  expect charted(tab, "wanted") == "45454-"
+}
