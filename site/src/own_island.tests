@@ -51,3 +51,26 @@ test "whichever tab changes the island, all of them show it, and so does a later
 
   expect shown_in(open_tab("/?island=own")) == shown_in(tabs[0])
 }
+
+test "Undo goes back through every change in turn, and Redo forward again" {
+  set_time_limit(120s)
+  var rng = random.new(each(0..3))
+  tab = open_tab("/?island=own")
+  var versions: List<Shown> = [shown_in(tab)]
+  for _ in 0..12 {
+    make_any_change(tab, edit rng)
+    shown = shown_in(tab)
+    if shown != versions.last() { versions.push(shown) }
+  }
+
+  for version in reverse versions[..versions.size - 1] {
+    tab.press("ctrl+z")
+    expect shown_in(tab) == version
+  }
+
+  expect tab.is_disabled("Undo")
+  for version in versions[1..] {
+    tab.press("ctrl+shift+z")
+    expect shown_in(tab) == version
+  }
+}
