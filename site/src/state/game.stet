@@ -13,12 +13,16 @@ import ./saved
 import ./travel
 import ./workshop
 
+// What Undo keeps of each step.
+data Setup { garden: Garden, world: World }
+
 // These are set by `begin` as soon as the address has been read. The workshop has no puzzle.
 pub var puzzle: Puzzle? = none
 pub var garden = Garden(Ground { population: 3 }, [])
 pub var world: World = 1
-var history = undo.History<Garden>.new()
+var history = undo.History<Setup>.new()
 
+live setup = Setup { garden: @garden, world: @world }
 pub live population = @garden.ground.population
 pub live outcome = Forecast(@garden.island())
 pub live wanted = @puzzle?.wanted else @outcome
@@ -52,13 +56,26 @@ pub fn show_world(next: World) {
   mind.wake()
 }
 
-pub fn replant(take next: Garden) {
-  if next == @garden { return }
-  @history.record(replace(edit @garden, next))
-  after_change()
+// Every change that a player makes goes through this, so that it can be undone.
+pub fn change(take next_garden: Garden, next_world: World) {
+  next = Setup { garden: next_garden, world: next_world }
+  if next == @setup { return }
+  @history.record(@setup)
+  adopt(next)
 }
 
-pub fn after_change() {
+pub fn replant(take next: Garden) { change(next, @world) }
+
+fn adopt(take next: Setup) {
+  if next.garden.ground != @garden.ground {
+    drawing.cancel()
+    mind.close()
+  }
+
+  @garden = next.garden
+
+  // In a puzzle the eyes are just the rumor that's being looked at, which Undo leaves alone.
+  if @puzzle is none { @world = next.world }
   days.rewind()
   if travel.here == :workshop {
     saved.keep_design(workshop.design)
@@ -82,9 +99,11 @@ pub fn toggle(plot: Plot) {
 pub fn clear() { replant(Garden(@garden.ground, [])) }
 
 pub fn step_back() {
-  if @history.undo(edit @garden) { after_change() }
+  var step = @setup
+  if @history.undo(edit step) { adopt(step) }
 }
 
 pub fn step_forward() {
-  if @history.redo(edit @garden) { after_change() }
+  var step = @setup
+  if @history.redo(edit step) { adopt(step) }
 }

@@ -36,7 +36,7 @@ fn arrive(take place: Place) {
   if @here.puzzle() is some(puzzle) {
     game.begin(puzzle, Garden(puzzle.answer.ground, saved.draft_for(@here)), puzzle.worlds[0])
   } else {
-    workshop.open(saved.own_design)
+    workshop.open()
   }
 }
 

@@ -16,22 +16,20 @@ pub live design = Design {
 // A change saves the whole island, so a tab that showed an older one would erase newer work.
 tested claim if travel.here == :workshop { @design.code() == saved.own_design.code() }
 
-pub fn open(next: Design) { game.begin(none, next.garden(), next.world) }
+pub fn open() {
+  game.begin(none, saved.own_design.garden(), saved.own_design.world)
+}
 
 // Opening it afresh also forgets the steps to undo, which would take back the other tab's work.
 task follow_other_tabs {
   restart on saved.own_design
 
-  if travel.here == :workshop and saved.own_design.code() != @design.code() {
-    open(saved.own_design)
-  }
+  if travel.here == :workshop and saved.own_design.code() != @design.code() { open() }
 }
 
-pub fn resize(population: Population) {
-  if population == game.population { return }
-  open(@design.resized(population))
-  game.after_change()
-}
+fn change_to(next: Design) { game.change(next.garden(), next.world) }
+
+pub fn resize(population: Population) { change_to(@design.resized(population)) }
 
 pub fn change_eyes(who: Islander) {
   next = @design.with_eyes_changed(who) else {
@@ -39,6 +37,5 @@ pub fn change_eyes(who: Islander) {
     return
   }
 
-  game.show_world(next.world)
-  game.after_change()
+  change_to(next)
 }

@@ -108,3 +108,11 @@ test "beating a gift's par earns a star too" {
   expect tab.texts(css(".tally > *")) == ["2 hedges", "Par 3"]
   expect tab.count(css(".verdict.solved h3 svg")) == 1 and tab.count(css(".verdict p")) == 0
 }
+
+test "Undo stays with the rumor that's being looked at" {
+  tab = open_tab("/?island=13")
+  toggle(tab, "Dot from Cy")
+  tab.click(css(".rumors [role=tab]:last-of-type"))
+  tab.click("Undo")
+  expect count_hedges(tab) == 0 and tab.texts(css("#map .name.blue")) == ["Bo", "Dot"]
+}

@@ -109,3 +109,14 @@ test "Undo brings back those who left, with their eyes and hedges" {
   tab.reload()
   expect charted(tab, "wanted") == "45454-"
 }
+
+test "a newcomer who's undone takes their beliefs and their plots with them" {
+  tab = open_tab("/?island=own")
+  tab.click("2 islanders")
+  tab.click("6 islanders")
+  tab.press_in("Fay, brown eyes", "enter")
+  tab.click("Never")
+  tab.press_in("Hide Eli from Fay", "ctrl+z")
+  expect tab.count(css(".notebook")) == 0 and charted(tab, "wanted") == "12"
+  expect tab.is_visible("Draw across the soil in front of someone to block their view.")
+}
