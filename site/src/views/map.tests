@@ -1,7 +1,7 @@
 import test_tabs { css, open_blank_tab, open_tab }
 
 import ../playing { count_hedges, draw, is_hedged, move_to, toggle }
-import ../rules/layout { on_plot }
+import ../rules/layout { Point, on_plot }
 
 with test_tabs
 
@@ -45,6 +45,12 @@ test "a line from one islander to another hides the second from the first" {
   tab = open_tab("/")
   draw(tab, [spot(3, 2), spot(3, 1)])
   expect is_hedged(tab, "Bo from Cy") and count_hedges(tab) == 1
+}
+
+test "so does a line from one's name to the other's" {
+  tab = open_tab("/?island=18")
+  draw(tab, [spot(6, 1), spot(6, 5)].map(it => Point { x: it.x, y: it.y + 46.0 }))
+  expect is_hedged(tab, "Fay from Bo") and count_hedges(tab) == 1
 }
 
 test "a finger can tap and draw" {
