@@ -58,6 +58,18 @@ pub fn Stroke.applied_to(self, take garden: Garden) -> Garden {
     result.planted.has(plot) == (not is_cutting and result.ground.is_open(plot))
   }
 
+  // Any way from one islander to another changes just the hedge that hides the second from the
+  // first.
+  claim if @owner is some(viewer)
+      and @trail.last() is some(end)
+      and islander_at(@ground.population, end) is some(hidden)
+      and viewer != hidden {
+    every plot: Plot {
+      (result.planted.has(plot) != (old garden).planted.has(plot))
+        == (plot == Plot { viewer, hidden } and result.ground.is_open(plot))
+    }
+  }
+
   first = @plots.first() else return garden
   is_planting = not garden.planted.has(first)
   for plot in @plots { garden.set(plot, is_planting) }

@@ -1,4 +1,4 @@
-import ./island { all_plots }
+import ./island { Population, all_plots }
 import ./layout { on_plot, spot }
 
 fn drawn(garden: Garden, points: [Point]) -> List<Plot> {
@@ -13,6 +13,24 @@ test "a tap on a plot, or a line from one islander to another, plants just that 
   for plot in all_plots(population) {
     expect drawn(empty, [on_plot(population, plot, 0.0)]) == [plot]
     expect drawn(empty, [spot(population, plot.viewer), spot(population, plot.hidden)]) == [plot]
+  }
+}
+
+// Eight points round the edge of an islander's figure.
+fn outline(population: Population, who: Islander) -> List<Point> {
+  List.filled_by(8, i => spot(population, who).toward(F64(i) * 0.785, 50.0))
+}
+
+test "it doesn't matter where on the two of them the line begins and ends" {
+  ground = Ground { population: each(2..=6) }
+  for plot in all_plots(ground.population) {
+    for from in outline(ground.population, plot.viewer) {
+      for to in outline(ground.population, plot.hidden) {
+        expect drawn(Garden(ground, []), [from, to]) == [plot]
+        expect drawn(Garden(ground, [plot]), [from, to]) == []
+        expect drawn(Garden(Ground { ..ground, rocks: [plot] }, []), [from, to]) == []
+      }
+    }
   }
 }
 
