@@ -13,10 +13,9 @@ const tap_slack = 18.0
 pub type Stroke {
   ground: Ground,
   pub readonly trail: List<Point>,
-  // The islander on whom it began. Then it touches only their plots, so that a line drawn from Ada
-  // to Bo hides Bo from Ada, and doesn't hide her from Bo too.
+  // The islander on whom it began. Then it touches only their plots.
   pub readonly owner: Islander?,
-  plots: List<Plot> = [],
+  crossed: List<Plot> = [],
 }
 
 pub fn Stroke.new(take ground: Ground, start: Point) -> Stroke {
@@ -39,22 +38,33 @@ pub fn Stroke.extend(edit self, to: Point) {
 fn Stroke.touch(edit self, point: Point) {
   plot = plot_at(@ground.population, point) else return
   if @owner is some(owner) and owner != plot.viewer { return }
-  if @ground.is_open(plot) and not @plots.has(plot) { @plots.push(plot) }
+  if @ground.is_open(plot) and not @crossed.has(plot) { @crossed.push(plot) }
 }
 
 pub fn Stroke.is_tap(self) -> Bool {
   @trail.all(point => point.distance_to(@trail[0]) <= tap_slack)
 }
 
+// A line from the edge of a figure may cross the wrong plot or none, so whom it ends on decides.
+fn Stroke.plots(self) -> List<Plot> {
+  if @owner is some(viewer)
+      and islander_at(@ground.population, @trail[@trail.size - 1]) is some(hidden)
+      and hidden != viewer {
+    return [Plot { viewer, hidden }]
+  }
+
+  @crossed
+}
+
 // A stroke that meets a hedge first cuts all that it touches, and any other plants.
 pub fn Stroke.applied_to(self, take garden: Garden) -> Garden {
   claim result.ground == old garden.ground
   claim every plot: Plot {
-    @plots.has(plot) or result.planted.has(plot) == (old garden).planted.has(plot)
+    @plots().has(plot) or result.planted.has(plot) == (old garden).planted.has(plot)
   }
 
-  claim every plot in @plots {
-    is_cutting = (old garden).planted.has(@plots[0])
+  claim every plot in @plots() {
+    is_cutting = (old garden).planted.has(@plots()[0])
     result.planted.has(plot) == (not is_cutting and result.ground.is_open(plot))
   }
 
@@ -70,8 +80,9 @@ pub fn Stroke.applied_to(self, take garden: Garden) -> Garden {
     }
   }
 
-  first = @plots.first() else return garden
+  plots = @plots()
+  first = plots.first() else return garden
   is_planting = not garden.planted.has(first)
-  for plot in @plots { garden.set(plot, is_planting) }
+  for plot in plots { garden.set(plot, is_planting) }
   garden
 }
