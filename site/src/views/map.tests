@@ -94,3 +94,9 @@ test "a line of sight runs from the viewer to whom they see" {
   path = tab.attribute(css("[data-line='Cy to Bo']"), "d") else ""
   expect path.starts_with("M-158.5 130.0L154.5 130.0")
 }
+
+test "a tap on Dot's hair opens her beliefs, and plants nothing" {
+  tab = open_tab("/?island=18")
+  draw(tab, [Point { x: 35.0, y: 197.0 }])
+  expect count_hedges(tab) == 0 and tab.is_visible("What Dot believes")
+}
