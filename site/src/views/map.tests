@@ -1,7 +1,7 @@
 import test_tabs { css, open_blank_tab, open_tab }
 
 import ../playing { count_hedges, draw, is_hedged, move_to, toggle }
-import ../rules/layout { Point, on_plot }
+import ../rules/layout { Point, bearing, on_plot }
 
 with test_tabs
 
@@ -99,4 +99,23 @@ test "a tap on Dot's hair opens her beliefs, and plants nothing" {
   tab = open_tab("/?island=18")
   draw(tab, [Point { x: 35.0, y: 197.0 }])
   expect count_hedges(tab) == 0 and tab.is_visible("What Dot believes")
+}
+
+// The browser decides who lights up, from what's drawn, and layout.stet decides who's tapped.
+test "a tap opens an islander's beliefs just where they light up" {
+  set_time_limit(120s)
+  tab = open_tab("/?island=18")
+  who = each(0..6)
+  for distance in [62.0, 71.0, 100.0] {
+    for step in 0..6 {
+      move_to(tab, spot(6, who).toward(bearing(6, who) + F64(step) * 1.05 + 0.3, distance))
+      (lit, hedges) = (tab.texts(css(".islander:hover .name")), count_hedges(tab))
+      expect lit.is_empty() or tab.count(css(".aimed")) == 0
+      tab.pointer_down()
+      tab.pointer_up()
+      expect tab.texts(css(".notebook h2")) == lit.map(name => "What {name} believes")
+      expect lit.is_empty() or count_hedges(tab) == hedges
+      tab.press("escape")
+    }
+  }
 }
