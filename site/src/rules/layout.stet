@@ -14,8 +14,8 @@ const hedge_distance = 89.0
 // How far from the middle of a plot the pointer can be, and still touch it.
 const plot_reach = 30.0
 
-// How far an islander's figure reaches from their spot.
-const figure_reach = 58.0
+// How far an islander's figure reaches from their spot. A tap within this is on them.
+pub const figure_reach = 67.0
 
 pub data Point { x: F64, y: F64 }
 
@@ -63,8 +63,9 @@ pub fn on_plot(population: Population, plot: Plot, along: F64) -> Point {
   spot(population, plot.viewer).toward(angle, hedge_distance)
 }
 
-// The nearest plot, if any is within reach.
+// The nearest plot, if any is within reach and the point isn't on an islander.
 pub fn plot_at(population: Population, point: Point) -> Plot? {
+  if islander_at(population, point) is not none { return none }
   var nearest: Plot? = none, reach = plot_reach
   for plot in all_plots(population) {
     distance = point.distance_to(on_plot(population, plot, 0.0))

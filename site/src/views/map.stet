@@ -2,7 +2,7 @@
 // things. Each thing on it only hears the keyboard and screen readers.
 import ../rules/cast { name_of, person }
 import ../rules/island { Islander, Plot, all_plots, eye_color }
-import ../rules/layout { map_size, speech_offset, spot }
+import ../rules/layout { figure_reach, map_size, speech_offset, spot }
 import ../state/days
 import ../state/drawing
 import ../state/game
@@ -79,7 +79,7 @@ view Resident(who: Islander) {
     on.keydown.enter={mind.choose(who)}
     on.keydown.space.prevent={mind.choose(who)}
   >
-    <circle class="spotlight" r="66"/>
+    <circle class="spotlight" r={figure_reach}/>
     <Figure person={person(who)} eyes={@known_eyes}/>
     if not days.is_evening and not mind.is_dreaming {
       <Wanted evening={game.wanted.bells[game.world][who]} place={@outward}/>
