@@ -119,3 +119,14 @@ test "a tap opens an islander's beliefs just where they light up" {
     }
   }
 }
+
+test "a tap that slides onto the next plot doesn't show a hedge there" {
+  tab = open_tab("/?island=18")
+  dot_from_ada = Plot { viewer: 0, hidden: 3 }
+  move_to(tab, on_plot(6, dot_from_ada, 0.33))
+  tab.pointer_down()
+  move_to(tab, on_plot(6, dot_from_ada, 0.67))
+  expect is_hedged(tab, "Dot from Ada") and count_hedges(tab) == 1
+  tab.pointer_up()
+  expect is_hedged(tab, "Dot from Ada") and count_hedges(tab) == 1
+}
