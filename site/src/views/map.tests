@@ -1,4 +1,5 @@
-import test_tabs { css, open_blank_tab, open_tab }
+import random
+import test_tabs { BrowserTab, css, open_blank_tab, open_tab }
 
 import ../playing { count_hedges, draw, is_hedged, move_to, toggle }
 import ../rules/layout { Point, bearing, on_plot }
@@ -129,4 +130,24 @@ test "a tap that slides onto the next plot doesn't show a hedge there" {
   expect is_hedged(tab, "Dot from Ada") and count_hedges(tab) == 1
   tab.pointer_up()
   expect is_hedged(tab, "Dot from Ada") and count_hedges(tab) == 1
+}
+
+test "letting go keeps the hedges that the map was showing, however long the stroke" {
+  set_time_limit(120s)
+  tab = open_tab("/?island=18")
+  length = each(8, 17, 19, 60)
+  var rng = random.new(length)
+  for _ in 0..8 {
+    start = spot(6, 0).toward(0.5 + 2.1 * rng.float(), 60.0 + 65.0 * rng.float())
+    move_to(tab, start)
+    tab.pointer_down()
+    move_to(tab, start.toward(6.3 * rng.float(), F64(length)))
+    shown = hidden_from_ada(tab)
+    tab.pointer_up()
+    expect hidden_from_ada(tab) == shown
+  }
+}
+
+fn hidden_from_ada(tab: BrowserTab) -> List<Text> {
+  tab.texts(css("#map .name"))[1..].filter(name => is_hedged(tab, "{name} from Ada"))
 }
