@@ -45,15 +45,20 @@ pub fn Stroke.is_tap(self) -> Bool {
   @trail.all(point => point.distance_to(@trail[0]) <= tap_slack)
 }
 
-// A line from the edge of a figure may cross the wrong plot or none, so whom it ends on decides.
+pub fn Stroke.tapped_plot(self) -> Plot? {
+  if @is_tap() { plot_at(@ground.population, @trail[0]) } else { none }
+}
+
 fn Stroke.plots(self) -> List<Plot> {
+  // A line from the edge of a figure may cross the wrong plot or none, so whom it ends on decides.
   if @owner is some(viewer)
       and islander_at(@ground.population, @trail[@trail.size - 1]) is some(hidden)
       and hidden != viewer {
     return [Plot { viewer, hidden }]
   }
 
-  @crossed
+  if @tapped_plot() is some(plot) { return [plot] }
+  if @is_tap() { [] } else { @crossed }
 }
 
 // A stroke that meets a hedge first cuts all that it touches, and any other plants.

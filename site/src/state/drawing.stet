@@ -47,7 +47,7 @@ pub fn release(event: PointerEvent) {
     aim_at(none)
   } else if finished.owner is some(who) {
     mind.choose(who)
-  } else if plot_at(game.population, finished.trail[0]) is some(plot) {
+  } else if finished.tapped_plot() is some(plot) {
     game.toggle(plot)
   }
 }
