@@ -50,3 +50,14 @@ fn can_solve(puzzle: Puzzle, edit island: Island, open: [Plot], spare: Int) -> B
 
 // Progress is saved by title.
 expect Set.of(levels.map(level => level.title)).size == levels.size
+
+test "the second lesson says who to hide someone from, since not every ringer will do" {
+  level = levels[1]
+  for (viewer, adas_bell) in [(1, none), (2, some(2))] {
+    island = Island { population: level.population, hedges: [Plot { viewer, hidden: 0 }] }
+    bells = schedule_by_law(island, level.puzzle().worlds[0])
+    expect bells[viewer] is not none and bells[0] == adas_bell
+  }
+
+  expect level.lesson.contains("blue eyes")
+}
