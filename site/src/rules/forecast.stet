@@ -2,7 +2,7 @@
 // the others, so every world is worked out together, an evening at a time.
 import ./chain_proof
 import ./chains { bell_by_law }
-import ./island { Island, Islander, World, eye_color, world_limit }
+import ./island { Island, Islander, Plot, World, eye_color, world_limit }
 
 part forecast_lemmas
 
@@ -128,6 +128,15 @@ pub proof fn bells_follow_chain_law(forecast: Forecast, world: World, who: Islan
   claim forecast.bells[world][who] == bell_by_law(forecast.island, world, who)
 
   chain_proof.rule_gives_law(forecast.island, forecast.bells, world, who)
+}
+
+// The second level teaches this.
+pub proof fn hidden_from_blue_never_rings(forecast: Forecast, world: World, hedge: Plot) {
+  require world < forecast.bells.size and eye_color(world, hedge.viewer) == :blue
+  require forecast.island.hedges.has(hedge) and hedge.fits(forecast.island.population)
+  claim forecast.bells[world][hedge.hidden] is none
+
+  bells_follow_chain_law(forecast, world, hedge.hidden)
 }
 
 pub fn Forecast.ringers(self, world: World, evening: Int) -> List<Islander> {
