@@ -17,7 +17,7 @@ pub const levels: List<Level> = [
     title: "Left in the dark",
     brief: "Ada and Bo both have blue eyes, and would ring together. Keep Ada from ever finding out.",
     hint: "Ada learns from what Bo does. What if nothing that Bo does depends on her eyes?",
-    lesson: "Bo can’t see Ada, so Bo’s bell tells her nothing. To keep someone guessing, hide them from a ringer.",
+    lesson: "Bo can’t see Ada, so Bo’s bell tells her nothing. To keep someone guessing, hide them from anyone who has blue eyes.",
     population: 3,
     blue: "AB",
     answer: "BA",
