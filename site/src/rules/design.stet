@@ -8,7 +8,15 @@ import ./puzzle { Puzzle }
 pub data Design { population: Population, world: World, hedges: List<Plot> }
   where world < world_limit(population)
 
-pub fn Design.garden(self) -> Garden { Garden(Ground { population: @population }, @hedges) }
+pub fn Design.garden(self) -> Garden {
+  // An island opens, and is sent, with all of its hedges and no others.
+  claim result.ground == Ground { population: @population }
+  claim every plot: Plot {
+    result.planted.has(plot) == (@hedges.has(plot) and plot.fits(@population))
+  }
+
+  Garden(Ground { population: @population }, @hedges)
+}
 
 pub fn Design.puzzle(self) -> Puzzle {
   // The friend is asked for the bells that the sender saw, on ground that's all open.
