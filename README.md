@@ -9,6 +9,14 @@ It's written in Stet, whose pages are experimental. It has been tried only in Ch
     stet test --thorough --scripts
     stet release                       # writes a static site to site/dist
 
+## Questions for the owner
+
+SPEC.md leaves these open.
+
+1. **Should a hedge block sight one way only?** It does, for the reason that's given under the rules below.
+2. **Should a puzzle's hedges outlast the tab?** Closing it loses them, even a winning layout. They could be saved as your own island is, but then two tabs couldn't try different layouts.
+3. **Should par always be the fewest hedges possible?** It is for the twenty puzzles. Of the first 1,000 seeds, it can be beaten on no calm islands, 80 choppy ones and 204 stormy ones, and it can on some gifts too. A search for the fewest would lower the par of links that have been sent.
+
 ## How to play
 
 - **Plant** by drawing across the soil in front of someone, by tapping it, or by dragging from them to the person you want hidden. Do it again to cut. Tab and Enter work too.
@@ -16,7 +24,9 @@ It's written in Stet, whose pages are experimental. It has been tried only in Ch
 - **Tap an islander** to see the possibilities that they still believe in on each day, and which bell or silence ruled out each of the others. Tap a possibility to step inside it, and ask what the people there would believe, as deep as you like.
 - **All islands** has twenty puzzles. Later ones add rocks, yews that can't be cut, and *rumors*: several sets of eye colors that one layout has to suit. It also has endless generated puzzles, and an island of your own, which you can send to a friend as a link.
 
-The browser keeps your stars for the twenty puzzles, and your own island. A puzzle's hedges last as long as the tab.
+The browser keeps your stars for the twenty puzzles, and your own island, which is the same in every tab. A puzzle's hedges last as long as the tab.
+
+Undo takes back any change to the hedges, or on your own island to the people and their eyes. It forgets its steps when you leave the island, or another tab changes it.
 
 ## The rules that it keeps
 
@@ -34,6 +44,7 @@ The browser keeps your stars for the twenty puzzles, and your own island. A puzz
 - The possibilities considered are all the colorings with at least one pair of blue eyes.
 - On an island of *n* people, no bell comes after evening *n*, and nobody's possibilities change after the day that follows. So the chart's "Never" column and the "Later" tab can stand for the rest of time.
 - The schedules agree with a second method that never looks at possibilities (chains.stet, which is a spoiler).
+- Whoever is hidden from someone with blue eyes never rings.
 - Working out the bells always ends, and never panics.
 - An evening's list of ringers has each of its bells once, and no other.
 
@@ -45,16 +56,16 @@ The browser keeps your stars for the twenty puzzles, and your own island. A puzz
 - What they say of their own color is true. Nobody says "I'll never know my color" who could deduce it on any day.
 
 **The puzzles**
-- A puzzle's target is the schedule of a layout whose planted hedges are all on open ground. Making a puzzle keeps its rumors, rocks and yews. So does trimming its answer, which also keeps its target and adds no hedge. That trimming cuts anything is only tested.
+- A puzzle's target is the schedule of a layout whose planted hedges are all on open ground. Making a puzzle keeps its rumors, rocks and yews. So does trimming its answer, which also keeps its target and adds no hedge. That trimming leaves no spare hedge is only tested.
 - An attempt's bells are accepted exactly when they match the target in every rumor. Otherwise the miss is the first bell that differs, with the evenings when it was really wanted and heard.
-- No hedge is planted on rocks, on a yew or twice, and every hedge that's asked for on open ground is planted. Planting or cutting one leaves the others alone. A stroke plants or cuts just the plots that it touched. Finding those is only tested.
+- No hedge is planted on rocks, on a yew or twice, and every hedge that's asked for on open ground is planted. Planting or cutting one leaves the others alone. A stroke plants or cuts just the plots that it picked, and one from an islander to another changes just the hedge that hides the second from the first. Which plots any other stroke picks, and who is under the pointer, are only tested.
 - Adding a win to the record makes that level's best the fewer of its old best and this win's hedges, and changes no other level. A level has a star just when its best is within par. That the page records only real wins, with the right level and count, is only tested.
 
 **Your own island**
-- Its number reads back as the same people, eyes and hedges. The puzzle that's made from it asks for the bells that it gives. Putting that number in an address, and saving it, are only tested.
+- Its number reads back as the same people, eyes and hedges. The garden that's made from it has just those hedges, and its puzzle asks for the bells that it gives. Putting that number in an address, and saving it, are only tested.
 - Changing someone's eyes changes nothing else, and is refused just when they're the last blue pair. Changing the number of islanders keeps the hedges and eyes of those who stay, except that Ada's turn blue if nobody else's would be.
 
-**Where the proofs stop.** They're about the functions in site/src/rules, when they return, and only working out the bells is proved always to return. They say nothing of which values the page passes to those functions, or of how it draws their answers. The claims use `eye_color` and `Level.par` as the code does, so read those as part of the rules.
+**Where the proofs stop.** They're about the functions in site/src/rules, when they return, and only working out the bells is proved always to return. They say nothing of which values the page passes to those functions, or of how it draws their answers. The claims use `eye_color`, `Level.par`, `Puzzle.par`, `islander_at` and `Stroke.plots` as the code does, so read those as part of the rules.
 
 ## What's checked as it runs
 
@@ -66,8 +77,9 @@ A world or an islander has to belong to the island that it's used with, and a pu
 - Each of the twenty pars is the fewest hedges possible, and each level has the rocks and yews that are written for it. For a generated or shared puzzle, par can be reached, and might be beaten.
 - Generating a puzzle ends, and gives one that has bells and needs some planting.
 - The chart, the map and the notebook agree with a plain model on every day of 17 islands (any_island.tests).
-- After each event of every page test, the ground and the rumor being played are the puzzle's own.
-- The rest of the page: the verdict, the other wording, strokes by mouse and finger, the keyboard, undo, saving, several tabs that win at once, and narrow screens. One test plays the whole game. Of the sound, only that it raises no error is tested, and not which notes are played. The hints and lessons aren't tested.
+- After each event of every page test, the ground and the rumor being played are the puzzle's own, and your own island is the one that's saved.
+- Two tabs that change your own island stay the same, and Undo and Redo go through every kind of change to it (own_island.tests).
+- The rest of the page: the verdict, the other wording, strokes by mouse and finger, the keyboard, undo, saving, several tabs that win at once, and narrow screens. One test plays the whole game. Of the sound, only that it raises no error is tested, and not which notes are played. The hints aren't tested, and nor are the lessons but the second.
 
 ## The code
 
