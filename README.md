@@ -9,14 +9,6 @@ It's written in Stet, whose pages are experimental. It has been tried only in Ch
     stet test --thorough --scripts
     stet release                       # writes a static site to site/dist
 
-## Questions for the owner
-
-SPEC.md leaves these open.
-
-1. **Should a hedge block sight one way only?** It does, for the reason that's given under the rules below.
-2. **Should a puzzle's hedges outlast the tab?** Closing it loses them, even a winning layout. They could be saved as your own island is, but then two tabs couldn't try different layouts.
-3. **Should par always be the fewest hedges possible?** It is for the twenty puzzles. Of the first 1,000 seeds, it can be beaten on no calm islands, 80 choppy ones and 204 stormy ones, and it can on some gifts too. A search for the fewest would lower the par of links that have been sent.
-
 ## How to play
 
 - **Plant** by drawing across the soil in front of someone, by tapping it, or by dragging from them to the person you want hidden. Do it again to cut. Tab and Enter work too.
@@ -24,7 +16,14 @@ SPEC.md leaves these open.
 - **Tap an islander** to see the possibilities that they still believe in on each day, and which bell or silence ruled out each of the others. Tap a possibility to step inside it, and ask what the people there would believe, as deep as you like.
 - **All islands** has twenty puzzles. Later ones add rocks, yews that can't be cut, and *rumors*: several sets of eye colors that one layout has to suit. It also has endless generated puzzles, and an island of your own, which you can send to a friend as a link.
 
-The browser keeps your stars for the twenty puzzles, and your own island, which is the same in every tab. A puzzle's hedges last as long as the tab.
+The browser keeps your stars for the twenty puzzles, and your own island, which is the same in every tab. It also keeps the hedges of each level, generated puzzle and gift:
+
+- A tab where you've changed that puzzle's hedges keeps its own layout, through reloads too, so two tabs can try different ones.
+- Any other tab opens the puzzle with the layout that was changed last, in whichever tab. Undo, Redo and cutting all hedges are changes. Opening a puzzle isn't.
+- A puzzle opens on day 1, with nothing to undo, and wins nothing until the days pass.
+- Saving one puzzle's hedges never disturbs another's.
+
+If two tabs save the same thing within a few milliseconds, one of the changes may be lost.
 
 Undo takes back any change to the hedges, or on your own island to the people and their eyes. It forgets its steps when you leave the island, or another tab changes it.
 
@@ -34,8 +33,12 @@ Undo takes back any change to the hedges, or on your own island to the people an
 2. All the decisions of one evening happen together.
 3. Everyone knows the hedges, and that at least one of them has blue eyes. They hear whose bell rings, but not what color it's for. The speech bubbles are just for the player.
 4. Each target comes from a real layout of hedges.
+5. No layout wins a puzzle with fewer hedges than its par, and some layout wins with exactly par.
+6. A link to a puzzle that needs planting always opens that same puzzle: its people, eyes, rumors, rocks, yews and wanted bells.
+7. Closing a tab never loses the hedges that you changed last on a puzzle.
+8. Reaching an evening plays the notes of just those who ring on it, and nothing plays while muted.
 
-**A hedge works one way,** which SPEC.md leaves open. It blocks the view of the islander behind it, who can still be seen, and it takes two to block both ways. A search of every two-way layout for up to six islanders found only the classic schedule or total silence, so two-way hedges would leave no puzzle.
+**A hedge works one way.** It blocks the view of the islander behind it, who can still be seen, and it takes two to block both ways. A search of every two-way layout for up to six islanders found only the classic schedule or total silence, so two-way hedges would leave no puzzle.
 
 ## What's proved
 
