@@ -151,3 +151,24 @@ test "letting go keeps the hedges that the map was showing, however long the str
 fn hidden_from_ada(tab: BrowserTab) -> List<Text> {
   tab.texts(css("#map .name"))[1..].filter(name => is_hedged(tab, "{name} from Ada"))
 }
+
+test "holding a key on a plot plants one hedge, which is one step to undo" {
+  tab = open_tab("/?island=1")
+  hold(tab, "Hide Bo from Ada", each("enter", "space"), repeats: 3)
+  expect is_hedged(tab, "Bo from Ada") and count_hedges(tab) == 1
+  tab.click("Undo")
+  expect count_hedges(tab) == 0 and tab.is_disabled("Undo")
+}
+
+test "holding a key on an islander leaves their beliefs open" {
+  tab = open_tab("/?island=1")
+  hold(tab, "Ada, blue eyes", each("enter", "space"), repeats: 3)
+  expect tab.is_visible("What Ada believes")
+}
+
+fn hold(tab: BrowserTab, target: Str, key: Str, repeats: Int = 0) {
+  tab.focus(target)
+  tab.key_down(key)
+  for _ in 0..repeats { tab.key_repeat(key) }
+  tab.key_up(key)
+}
