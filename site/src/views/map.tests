@@ -1,5 +1,5 @@
 import random
-import test_tabs { BrowserTab, css, open_blank_tab, open_tab }
+import test_tabs { BrowserTab, css, open_blank_tab, open_tab, wait }
 
 import ../playing { count_hedges, draw, is_hedged, move_to, toggle }
 import ../rules/layout { Point, bearing, on_plot }
@@ -164,6 +164,41 @@ test "holding a key on an islander leaves their beliefs open" {
   tab = open_tab("/?island=1")
   hold(tab, "Ada, blue eyes", each("enter", "space"), repeats: 3)
   expect tab.is_visible("What Ada believes")
+}
+
+// This takes whatever on the map can have the focus, so it will cover a new kind of control too.
+test "a press of either key acts once on each control of the map, however long it's held" {
+  set_time_limit(120s)
+
+  // The first island has yews, and the second has rocks.
+  tab = open_tab("/?island={each(7, 6)}")
+  key = each("enter", "space")
+  for i in 0..tab.count(css("#map [tabindex]")) {
+    tab.focus(css("#map > :nth-child({i + 1} of [tabindex])"))
+    before = tab.screen()
+    tab.key_down(key)
+    pressed = tab.screen()
+    expect pressed != before
+    for _ in 0..2 {
+      tab.key_repeat(key)
+      expect tab.screen() == pressed
+    }
+
+    tab.key_up(key)
+    expect tab.screen() == pressed
+    wait(10s)  // Any toast goes.
+  }
+}
+
+test "holding Space on the map doesn't scroll the page" {
+  tab = open_tab("/?island=1")
+  tab.resize(390, 800)
+  target = each("Hide Bo from Ada", "Ada, blue eyes")
+  tab.focus(target)
+  top = tab.bounding_box(css(".top-bar")).y
+  hold(tab, target, "space", repeats: 3)
+  wait(1s)
+  expect tab.bounding_box(css(".top-bar")).y == top
 }
 
 fn hold(tab: BrowserTab, target: Str, key: Str, repeats: Int = 0) {
