@@ -11,7 +11,7 @@ It's written in Stet, whose pages are experimental. It has been tried only in Ch
 
 ## How to play
 
-- **Plant** by drawing across the soil in front of someone, by tapping it, or by dragging from them to the person you want hidden. Do it again to cut. Tab and Enter work too.
+- **Plant** by drawing across the soil in front of someone, by tapping it, or by dragging from them to the person you want hidden. Do it again to cut. Tab works too, with Enter or Space. On a plot or an islander, one press acts once, however long it's held.
 - **Let the days pass** to hear the bells, or pick an evening in the chart. Any hedges that give the wanted bells win, and no more than par earns a star.
 - **Tap an islander** to see the possibilities that they still believe in on each day, and which bell or silence ruled out each of the others. Tap a possibility to step inside it, and ask what the people there would believe, as deep as you like.
 - **All islands** has twenty puzzles. Later ones add rocks, yews that can't be cut, and *rumors*: several sets of eye colors that one layout has to suit. It also has endless generated puzzles, and an island of your own, which you can send to a friend as a link.

@@ -48,8 +48,8 @@ view PlotControl(plot: Plot) {
     aria-checked={@growth is :hedge | :old_hedge}
     aria-disabled={@growth is :rocks | :old_hedge}
     on.click={if event.click_count == 0 { game.toggle(plot) }}
-    on.keydown.enter={game.toggle(plot)}
-    on.keydown.space.prevent={game.toggle(plot)}
+    on.keydown.enter={if not event.repeat { game.toggle(plot) }}
+    on.keydown.space.prevent={if not event.repeat { game.toggle(plot) }}
     on.focus={drawing.aim_at(plot)}
     on.blur={drawing.aim_at(none)}
   >
@@ -76,8 +76,8 @@ view Resident(who: Islander) {
     aria-label="{name_of(who)}, {@eyes.name} eyes"
     transform="translate({spot(game.population, who).svg()})"
     on.click={if event.click_count == 0 { mind.choose(who) }}
-    on.keydown.enter={mind.choose(who)}
-    on.keydown.space.prevent={mind.choose(who)}
+    on.keydown.enter={if not event.repeat { mind.choose(who) }}
+    on.keydown.space.prevent={if not event.repeat { mind.choose(who) }}
   >
     <circle class="spotlight" r={figure_reach}/>
     <Figure person={person(who)} eyes={@known_eyes}/>
