@@ -40,6 +40,14 @@ test "a saved island opens as it was left, and is sent and saved by the same num
   expect tab.stored(:local, "design") == "17179869358"
 }
 
+test "a saved island opens even if it would make a gift with nothing to solve" {
+  tab = open_with_saved("/?island=own", :local, "design", "4107")
+  expect tab.count(css(".islander")) == 3 and count_hedges(tab) == 1
+  expect is_hedged(tab, "Cy from Bo") and not tab.is_visible("Copy as a puzzle")
+  toggle(tab, "Cy from Bo")
+  expect tab.stored(:local, "design") == "11"
+}
+
 test "a saved island that isn't a real one gives way to the first design" {
   tab = open_with_saved("/?island=own", :local, "design", each("7", "-1", "hedges"))
   expect charted(tab, "wanted") == "343434" and count_hedges(tab) == 0

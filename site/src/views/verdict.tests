@@ -65,6 +65,16 @@ test "a bad link says so" {
   expect tab.is_visible("A little doubt")
 }
 
+// The first has no hedge, and the second has one that changes no bell.
+test "a gift with nothing to solve is a bad link, and leads to the first level that isn't solved" {
+  tab = open_tab("/?island=1")
+  toggle(tab, "Bo from Ada")
+  tab.click("Never")
+  tab.visit("/?island={each("gift-14", "gift-4107")}")
+  expect tab.is_visible("That link doesn’t lead to an island, so here’s another.")
+  expect tab.is_visible("Left in the dark") and tab.address() == "/?island=2"
+}
+
 test "choosing a rumor changes the eyes on the map and in the chart, and ends a daydream" {
   tab = open_tab("/?island=13")
   expect tab.texts(css("[role=tab]:first-of-type .eyes-blue")) == ["C"]
