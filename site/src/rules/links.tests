@@ -3,8 +3,9 @@
 import codec
 import sha256
 
+import ./chain_law { schedule_by_law }
 import ./design { Design }
-import ./island { Plot, World }
+import ./island { Island, Plot, World }
 import ./place { Place }
 import ./puzzle { Puzzle }
 
@@ -90,4 +91,28 @@ test "each population, coloring and plot keeps its own place in a gift's number"
       }
     }
   }
+}
+
+fn expect_opened_if_hedges_matter(design: Design) {
+  (population, hedges) = (design.population, design.garden().planted)
+  bells = schedule_by_law(Island { population, hedges }, design.world)
+  opened = Place.read("gift-{design.code()}")?.puzzle()
+  if bells == schedule_by_law(Island { population, hedges: [] }, design.world) {
+    expect opened is none
+  } else {
+    expect opened?.worlds == [design.world] and opened?.wanted.bells[design.world] == bells
+  }
+}
+
+test "each gift of two or three people opens just when it needs planting" {
+  for code in 0..1 << 15 {
+    if Design.from_code(code) is some(design) and design.population <= 3 {
+      expect_opened_if_hedges_matter(design)
+    }
+  }
+}
+
+test "so does a gift of any size" (design: Design) {
+  set_time_limit(120s)
+  expect_opened_if_hedges_matter(design)
 }

@@ -1,6 +1,7 @@
 // The islands that a player can go to, and how an address names them.
 import ./almanac { levels }
 import ./design { Design }
+import ./garden { Garden, Ground }
 import ./level { Level }
 import ./puzzle { Puzzle }
 import ./voyage { Weather, discover }
@@ -19,6 +20,11 @@ pub fn Place.slug(self) -> Text {
 }
 
 pub fn Place.read(slug: Str) -> Place? {
+  // No gift that a link opens can be won by planting nothing.
+  claim if result is some(:gift(design)) {
+    not design.puzzle().is_solved_by(Garden(Ground { population: design.population }, []))
+  }
+
   if slug == "own" { return :workshop }
   (kind, some(digits)) = slug.cut('-') else return :level(try LevelNumber.of(try slug.to_int()))
   number = try digits.to_int()
