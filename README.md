@@ -14,7 +14,7 @@ It's written in Stet, whose pages are experimental. It has been tried only in Ch
 - **Plant** by drawing across the soil in front of someone, by tapping it, or by dragging from them to the person you want hidden. Do it again to cut. Tab works too, with Enter or Space. On a plot or an islander, one press acts once, however long it's held.
 - **Let the days pass** to hear the bells, or pick an evening in the chart. Any hedges that give the wanted bells win, and no more than par earns a star.
 - **Tap an islander** to see the possibilities that they still believe in on each day, and which bell or silence ruled out each of the others. Tap a possibility to step inside it, and ask what the people there would believe, as deep as you like.
-- **All islands** has twenty puzzles. Later ones add rocks, yews that can't be cut, and *rumors*: several sets of eye colors that one layout has to suit. It also has endless generated puzzles, and an island of your own, which you can send to a friend as a link.
+- **All islands** has twenty puzzles. Later ones add rocks, yews that can't be cut, and *rumors*: several sets of eye colors that one layout has to suit. It also has endless generated puzzles, and an island of your own, which you can send to a friend as a link once its hedges change the bells. A gift whose bells are the same without any hedges is treated as a link that leads to no island.
 
 The browser keeps your stars for the twenty puzzles, and your own island, which is the same in every tab. It also keeps the hedges of each level, generated puzzle and gift:
 

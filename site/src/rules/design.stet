@@ -26,6 +26,9 @@ pub fn Design.puzzle(self) -> Puzzle {
   Puzzle([@world], @garden()).without_spare_hedges()
 }
 
+// Whether its hedges change the bells. If they don't, it would make a gift with nothing to solve.
+pub fn Design.needs_planting(self) -> Bool { Puzzle([@world], @garden()).needs_planting() }
+
 // Newcomers have brown eyes. If the last of the blue-eyed leaves, the first islander's turn blue.
 pub fn Design.resized(self, population: Population) -> Design {
   claim result.population == population

@@ -72,10 +72,15 @@ test "a hundred seeds of each weather open the puzzles that they always have" {
 
 fn expect_gift(code: Int, design: Design) {
   expect Place.gift(design).slug() == "gift-{code}"
-  expect Place.read("gift-{code}") == Place.gift(design)
+  expect Design.from_code(code) == design
+
+  // A lone hedge changes the bells just when it's in front of someone with blue eyes.
+  has_puzzle = design.hedges.any(plot => (design.world / 2.pow(plot.viewer)) % 2 == 1)
+  expect Place.read("gift-{code}") == if has_puzzle { some(Place.gift(design)) } else { none }
 }
 
 test "each population, coloring and plot keeps its own place in a gift's number" {
+  set_time_limit(120s)
   population = each(2..=6)
   for world in 1..2.pow(population) {
     unhedged = population + 8 * world

@@ -28,7 +28,11 @@ pub fn Place.read(slug: Str) -> Place? {
   if slug == "own" { return :workshop }
   (kind, some(digits)) = slug.cut('-') else return :level(try LevelNumber.of(try slug.to_int()))
   number = try digits.to_int()
-  if kind == "gift" { return :gift(try Design.from_code(number)) }
+  if kind == "gift" {
+    design = try Design.from_code(number)
+    return if design.needs_planting() { :gift(design) } else { none }
+  }
+
   :voyage(try Weather.from_name(kind), try u32.of(number))
 }
 

@@ -1,8 +1,12 @@
-test "every place can be read back from its address" (place: Place) {
+test "every place can be read back from its address, but for a gift with nothing to solve" (
+  place: Place,
+) {
   found = Place.read(place.slug())
 
-  // A link doesn't keep the order of a design's hedges, or any that don't fit its island.
-  if place is :gift(sent) and found is some(:gift(received)) {
+  if place is :gift(sent) and not sent.needs_planting() {
+    expect found is none
+  } else if place is :gift(sent) and found is some(:gift(received)) {
+    // A link doesn't keep the order of a design's hedges, or any that don't fit its island.
     expect (received.population, received.world) == (sent.population, sent.world)
     expect Set.of(received.hedges) == Set.of(sent.garden().planted)
   } else {

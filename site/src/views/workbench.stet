@@ -4,8 +4,7 @@ import icons { Icon }
 import widgets/toasts
 
 import ../rules/cast { name_of }
-import ../rules/forecast { Forecast }
-import ../rules/island { Island, eye_color }
+import ../rules/island { eye_color }
 import ../state/game
 import ../state/travel
 import ../state/workshop
@@ -45,7 +44,6 @@ pub view Casting() {
 }
 
 pub view Sharing() {
-  live unhedged = Forecast(Island { population: game.population, hedges: [] })
   live link = travel.link_to(:gift(workshop.design))
 
   action copy_link() {
@@ -61,7 +59,7 @@ pub view Sharing() {
     }
   }
 
-  if @unhedged.bells[game.world] == game.outcome.bells[game.world] {
+  if not workshop.design.needs_planting() {
     <p class="muted">
       "Once your hedges change the bells, you can send this island to a friend as a puzzle."
     </p>
