@@ -82,7 +82,8 @@ A world or an islander has to belong to the island that it's used with, and a pu
 - The chart, the map and the notebook agree with a plain model on every day of 17 islands (any_island.tests).
 - After each event of every page test, the ground and the rumor being played are the puzzle's own, and your own island is the one that's saved.
 - Two tabs that change your own island stay the same, and Undo and Redo go through every kind of change to it (own_island.tests).
-- The rest of the page: the verdict, the other wording, strokes by mouse and finger, the keyboard, undo, saving, several tabs that win at once, and narrow screens. One test plays the whole game. Of the sound, only that it raises no error is tested, and not which notes are played. The hints aren't tested, and nor are the lessons but the second.
+- Which notes are played on each evening, in a rumor or a daydream too, and that none starts while muted (state/chimes.tests). One that's already sounding fades out. Of the Web Audio that makes a note, only that it raises no error is tested.
+- The rest of the page: the verdict, the other wording, strokes by mouse and finger, the keyboard, undo, saving, several tabs that win at once, and narrow screens. One test plays the whole game. The hints aren't tested, and nor are the lessons but the second.
 
 ## The code
 

@@ -2,6 +2,7 @@ import site
 import widgets/toasts
 import widgets/tooltips
 
+import ./state/chimes { Belfry, WebAudio }
 import ./state/days
 import ./state/keys
 import ./state/mind
@@ -13,6 +14,8 @@ import ./views/top_bar { TopBar }
 
 // The page works from any folder of a static host.
 const config = site.Config { base: "./" }
+
+with Belfry = WebAudio {}
 
 view Page() {
   <div

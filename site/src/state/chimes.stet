@@ -12,6 +12,11 @@ const overtones = [(0.5, 0.03), (1.0, 0.09), (2.0, 0.04), (2.76, 0.025), (5.4, 0
 // Bells of one evening are struck this far apart, so that each can be heard.
 const stagger_seconds = 0.05
 
+// The notes leave by a port, so that a test can hear them. `note` is in hertz.
+pub port Belfry {
+  strike(note: F64, delay_seconds: F64)
+}
+
 live mute = storage.slot("is_muted", false)
 pub live is_muted = @mute.value
 
@@ -22,14 +27,24 @@ pub fn toggle_mute() { @mute.set(not @is_muted) }
 
 pub fn ring(ringers: [Islander]) {
   if @is_muted or ringers.is_empty() { return }
-  if @audio is none and window.supports("AudioContext") { @audio = AudioContext() }
-  context = @audio else return
-  for i, who in ringers {
-    strike(context, person(who).note, context.current_time + F64(i) * stagger_seconds)
+  for i, who in ringers { Belfry.strike(person(who).note, F64(i) * stagger_seconds) }
+}
+
+pub data WebAudio {}
+
+pub WebAudio is Belfry {
+  fn strike(self, note: F64, delay_seconds: F64) {
+    context = audio_context() else return
+    sound(context, note, context.current_time + delay_seconds)
   }
 }
 
-fn strike(context: AudioContext, note: F64, start: F64) {
+fn audio_context() -> AudioContext? {
+  if @audio is none and window.supports("AudioContext") { @audio = AudioContext() }
+  @audio
+}
+
+fn sound(context: AudioContext, note: F64, start: F64) {
   for (multiple, loudness) in overtones {
     end = start + 2.4 / multiple.sqrt()
     tone = OscillatorNode(context, frequency: note * multiple)
