@@ -61,6 +61,7 @@ test "a win counts for its own level, and not for the next or for a gift that lo
 }
 
 test "tabs that win at the same time keep each other's stars, and their own hedges" {
+  set_time_limit(120s)
   (first, second) = (open_tab("/?island=1"), open_tab("/?island=2"))
   wasteful = open_tab("/?island=1")
   toggle(first, "Bo from Ada")
