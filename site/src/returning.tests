@@ -75,3 +75,17 @@ test "saved hedges are planted again, but not twice, on rocks or for a stranger"
   tab = open_with_saved("/?island=6", :tab, "drafts", drafts)
   expect is_hedged(tab, "Bo from Ada") and tab.texts(css(".tally > *")) == ["1 hedge", "Par 2"]
 }
+
+test "hedges that were saved for one tab outlast it, unless another has changed that puzzle since" {
+  other = open_tab("/?island=1")
+  toggle(other, "Cy from Ada")
+  other.click("Cut all hedges")
+
+  drafts = `{"1":[{"viewer":0,"hidden":1}],"20":[{"viewer":1,"hidden":2}]}`
+  tab = open_with_saved("/?island=1", :tab, "drafts", drafts)
+  expect is_hedged(tab, "Bo from Ada") and count_hedges(tab) == 1
+  tab.close()
+
+  expect count_hedges(open_tab("/?island=1")) == 0
+  expect is_hedged(open_tab("/?island=20"), "Cy from Bo")
+}

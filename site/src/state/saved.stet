@@ -37,6 +37,14 @@ pub fn keep_draft(place: Place, planted: List<Plot>) {
   keep_latest_hedges(place.slug(), planted)
 }
 
+// An earlier version of the page saved hedges for the tab alone, so closing it would lose them.
+// They never replace a puzzle's latest hedges, since opening the page isn't a change.
+task rescue_drafts {
+  for slug, planted in @drafts.value {
+    if Storage.get(:local, latest_key(slug)) is none { keep_latest_hedges(slug, planted) }
+  }
+}
+
 // The layout that was changed last, in whichever tab. Each puzzle has its own key, so saving one
 // can't disturb another, even from two tabs at once.
 fn latest_key(slug: Str) -> Text { "hedges/{slug}" }
