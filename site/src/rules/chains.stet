@@ -1,5 +1,4 @@
-// The chain law, which says when each bell rings without looking at possibilities. It's a spoiler,
-// and it's only for proofs.
+// The chain law, which says when each bell rings without looking at possibilities. It's a spoiler.
 //
 // Follow the hedges from the blue-eyed islanders, to those they can't see, to those whom they can't
 // see, and so on. That's the chain. If it has a loop, nobody rings. Otherwise, if it has n people,

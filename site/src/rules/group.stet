@@ -1,4 +1,4 @@
-// Sets of islanders, for proofs.
+// Sets of islanders.
 import ./island { Islander, Population, world_limit }
 
 // A group has a bit set for each member, so a world is also the group of its blue-eyed islanders.
@@ -44,6 +44,36 @@ spec fn group_of(ada: Bool, bo: Bool, cy: Bool, dot: Bool, eli: Bool, fay: Bool)
   claim is_in(3, result) == dot and is_in(4, result) == eli and is_in(5, result) == fay
 
   Int(ada) + 2 * Int(bo) + 4 * Int(cy) + 8 * Int(dot) + 16 * Int(eli) + 32 * Int(fay)
+}
+
+pub fn only(member: Islander) -> Group {
+  claim every who: Islander { is_in(who, result) == (who == member) }
+
+  1 << member
+}
+
+pub fn either(a: Group, b: Group) -> Group {
+  claim every who: Islander { is_in(who, result) == (is_in(who, a) or is_in(who, b)) }
+
+  a | b
+}
+
+pub fn both(a: Group, b: Group) -> Group {
+  claim every who: Islander { is_in(who, result) == (is_in(who, a) and is_in(who, b)) }
+
+  a & b
+}
+
+pub fn has(group: Group, who: Islander) -> Bool {
+  claim result == is_in(who, group)
+
+  ((group >> who) & 1) == 1
+}
+
+pub fn size(group: Group) -> Int {
+  claim result == headcount(group)
+
+  group.count_ones()
 }
 
 pub proof fn only_zero_is_empty(group: Group) {
