@@ -1,7 +1,7 @@
 import ./cast { name_of }
 import ./chain_law { schedule_by_law }
+import ./every_layout { expect_true_par }
 import ./island { Island, Plot, all_plots }
-import ./puzzle { Puzzle }
 
 test "each level's answer can be planted in full, and solves it" {
   level = levels[each(0..levels.size)]
@@ -23,29 +23,7 @@ test "each level has the rocks and yews that are written down, and no plot has b
 
 test "no level can be solved in fewer hedges than its par" {
   set_time_limit(120s)
-  puzzle = levels[each(0..levels.size)].puzzle()
-  ground = puzzle.answer.ground
-  open = all_plots(ground.population).filter(plot => ground.is_open(plot))
-  var island = Island { population: ground.population, hedges: ground.old_hedges }
-  expect not can_solve(puzzle, edit island, open, puzzle.par() - 1)
-  expect can_solve(puzzle, edit island, puzzle.answer.planted, puzzle.par())
-}
-
-// Tries every way to add up to `spare` of the `open` plots.
-fn can_solve(puzzle: Puzzle, edit island: Island, open: [Plot], spare: Int) -> Bool {
-  if puzzle.worlds.all(world => schedule_by_law(island, world) == puzzle.wanted.bells[world]) {
-    return true
-  }
-
-  if spare == 0 { return false }
-  for i, plot in open {
-    island.hedges.push(plot)
-    is_solved = can_solve(puzzle, edit island, open[i + 1..], spare - 1)
-    _ = island.hedges.pop()
-    if is_solved { return true }
-  }
-
-  false
+  expect_true_par(levels[each(0..levels.size)].puzzle())
 }
 
 // Progress is saved by title.

@@ -106,3 +106,42 @@ pub proof fn leaders_reach_all(island: Island, chain: Group, reached: Group) {
   prove is_within(rest, chain)
   prove not is_loop(island, rest)
 }
+
+// `more` has the same people as `fewer`, and all of its hedges.
+pub spec fn adds_hedges(fewer: Island, more: Island) -> Bool {
+  fewer.population == more.population and every hedge in fewer.hedges { more.hedges.has(hedge) }
+}
+
+// If some hedges change no bell, then nor does any part of them.
+pub proof fn bells_hold_between(fewer: Island, middle: Island, more: Island, world: World) {
+  require adds_hedges(fewer, middle) and adds_hedges(middle, more)
+  require world < world_limit(fewer.population)
+  require every who in 0..fewer.population {
+    bell_by_law(fewer, world, who) == bell_by_law(more, world, who)
+  }
+  claim every who in 0..fewer.population {
+    bell_by_law(middle, world, who) == bell_by_law(fewer, world, who)
+  }
+
+  hedges_lengthen_chain(fewer, middle, world)
+  hedges_lengthen_chain(middle, more, world)
+  if not has_loop(fewer, chain_of(fewer, world)) {
+    someone_leads(fewer, world)
+    prove not has_loop(more, chain_of(more, world))
+    chain_fits(more, world)
+    prove is_closed(more, chain_of(fewer, world))
+    prove chain_of(middle, world) == chain_of(fewer, world)
+  }
+}
+
+proof fn hedges_lengthen_chain(fewer: Island, more: Island, world: World) {
+  require adds_hedges(fewer, more)
+
+  spec (shorter, longer) = (chain_of(fewer, world), chain_of(more, world))
+  claim is_within(shorter, longer)
+  claim every who: Islander { if is_hidden(fewer, shorter, who) { is_hidden(more, longer, who) } }
+  claim if has_loop(fewer, shorter) { has_loop(more, longer) }
+
+  prove every viewer: Islander { every who: Islander { if hides(fewer, viewer, who) { hides(more, viewer, who) } } }
+  prove is_closed(fewer, longer)
+}

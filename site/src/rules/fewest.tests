@@ -1,0 +1,46 @@
+import random
+
+import ./every_layout { expect_true_par }
+import ./garden { Ground }
+import ./island { World }
+
+fn plots(pairs: [(Int, Int)]) -> List<Plot> {
+  pairs.map(((viewer, hidden)) => Plot { viewer, hidden })
+}
+
+test "a loop of six hedges, none of which is spare, gives way to a loop of two" {
+  ring = plots([(0, 1), (1, 2), (2, 3), (3, 4), (4, 5), (5, 0)])
+  puzzle = Puzzle([0b100000], Garden(Ground { population: 6 }, ring)).without_spare_hedges()
+  expect puzzle.par() == 6 and with_fewest_hedges(puzzle).par() == 2
+}
+
+test "the search uses yews, and goes round rocks" {
+  ring = plots([(0, 1), (1, 2), (2, 0)])
+  (ground, par) = each(
+    (Ground { population: 3, old_hedges: plots([(1, 0)]) }, 1),
+    (Ground { population: 3, rocks: plots([(1, 0), (0, 2), (2, 1)]) }, 3),
+  )
+
+  expect with_fewest_hedges(Puzzle([0b001], Garden(ground, ring))).par() == par
+}
+
+test "on any ground and with any rumors, it agrees with trying every layout" (seed: u32) {
+  set_time_limit(120s)
+  var rng = random.new(seed)
+  population = rng.between(3, 4)
+  var shuffled = all_plots(population)
+  rng.shuffle(edit shuffled)
+  ground = Ground {
+    population,
+    old_hedges: shuffled[..rng.below(2)],
+    rocks: shuffled[1..rng.between(1, 3)],
+  }
+
+  worlds: List<World> =
+    List.filled_by(rng.between(1, 3), _ => rng.between(1, 2.pow(population) - 1))
+  rough = Puzzle(worlds, Garden(ground, shuffled[3..rng.between(3, 6)]))
+
+  puzzle = with_fewest_hedges(rough)
+  expect rough.is_solved_by(puzzle.answer)
+  if puzzle.par() > 0 { expect_true_par(puzzle) }
+}
