@@ -70,6 +70,22 @@ test "a hundred seeds of each weather open the puzzles that they always have" {
   expect digest_of_voyages("stormy") == "4c18adfcfd50cd67"
 }
 
+// The same, with the answers left out.
+fn digest_of_targets(weather: Text) -> Text {
+  targets = List.filled_by(100, i => {
+    puzzle = opens("{weather}-{i * 1009}")
+    "{puzzle.cut_text(" answer(").0}{puzzle.cut(')').1 else ""}"
+  })
+
+  codec.hex(sha256.sha256(targets.join("\n"))).first_bytes(16)
+}
+
+test "whatever their answers, they keep their rumors, bells, rocks and yews" {
+  set_time_limit(120s)
+  expect ["calm", "choppy", "stormy"].map(weather => digest_of_targets(weather))
+    == ["3b62fccbccb2e649", "b3db9cf227180044", "ff0f2cd3fc53cffc"]
+}
+
 fn expect_gift(code: Int, design: Design) {
   expect Place.gift(design).slug() == "gift-{code}"
   expect Design.from_code(code) == design
