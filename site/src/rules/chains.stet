@@ -119,6 +119,7 @@ pub proof fn bells_hold_between(fewer: Island, middle: Island, more: Island, wor
   require every who in 0..fewer.population {
     bell_by_law(fewer, world, who) == bell_by_law(more, world, who)
   }
+
   claim every who in 0..fewer.population {
     bell_by_law(middle, world, who) == bell_by_law(fewer, world, who)
   }
@@ -139,9 +140,17 @@ proof fn hedges_lengthen_chain(fewer: Island, more: Island, world: World) {
 
   spec (shorter, longer) = (chain_of(fewer, world), chain_of(more, world))
   claim is_within(shorter, longer)
-  claim every who: Islander { if is_hidden(fewer, shorter, who) { is_hidden(more, longer, who) } }
+  claim every who: Islander {
+    if is_hidden(fewer, shorter, who) { is_hidden(more, longer, who) }
+  }
+
   claim if has_loop(fewer, shorter) { has_loop(more, longer) }
 
-  prove every viewer: Islander { every who: Islander { if hides(fewer, viewer, who) { hides(more, viewer, who) } } }
+  prove every viewer: Islander {
+    every who: Islander {
+      if hides(fewer, viewer, who) { hides(more, viewer, who) }
+    }
+  }
+
   prove is_closed(fewer, longer)
 }

@@ -1,5 +1,6 @@
 // An island that a player has made, and the number that stands for it in a link. It's a number so
 // that the friend who gets the link can't read the answer off it.
+import ./fewest { has_true_par, with_fewest_hedges }
 import ./forecast { Forecast }
 import ./garden { Garden, Ground }
 import ./island { Islander, Plot, Population, World, all_plots, eye_color, world_limit }
@@ -22,8 +23,9 @@ pub fn Design.puzzle(self) -> Puzzle {
   // The friend is asked for the bells that the sender saw, on ground that's all open.
   claim result.worlds == [@world] and result.answer.ground == Ground { population: @population }
   claim result.wanted.bells[@world] == Forecast(@garden().island()).bells[@world]
+  claim has_true_par(result)
 
-  Puzzle([@world], @garden()).without_spare_hedges()
+  with_fewest_hedges(Puzzle([@world], @garden()).without_spare_hedges())
 }
 
 // Whether its hedges change the bells. If they don't, it would make a gift with nothing to solve.

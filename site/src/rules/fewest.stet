@@ -3,7 +3,7 @@ import ./chains { adds_hedges, bell_by_law }
 import ./forecast { Forecast }
 import ./garden { Garden }
 import ./island { Island, Plot, all_plots }
-import ./puzzle { Puzzle }
+import ./puzzle { Puzzle, is_won_bare, no_hedges_is_bare }
 import ./tracing
 
 part fewest_lemmas
@@ -26,6 +26,7 @@ pub spec fn has_true_par(puzzle: Puzzle) -> Bool {
 // needs more than five hedges, so with a trimmed answer that's at most about 32,000.
 pub fn with_fewest_hedges(puzzle: Puzzle) -> Puzzle {
   claim has_true_par(result)
+  claim if result.par() == 0 { is_won_bare(puzzle) }
 
   // It's still the same puzzle.
   claim result.worlds == puzzle.worlds and result.answer.ground == puzzle.answer.ground
@@ -40,11 +41,13 @@ pub fn with_fewest_hedges(puzzle: Puzzle) -> Puzzle {
 
     if complete(puzzle, bare, open, count) is some(leaner) {
       proof par_is_true(puzzle, leaner, bare, open, count)
+      proof no_hedges_is_bare(leaner)
       return leaner
     }
   }
 
   proof par_is_true(puzzle, puzzle, bare, open, puzzle.par())
+  proof no_hedges_is_bare(puzzle)
   puzzle
 }
 

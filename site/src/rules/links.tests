@@ -66,8 +66,8 @@ fn digest_of_voyages(weather: Text) -> Text {
 test "a hundred seeds of each weather open the puzzles that they always have" {
   set_time_limit(120s)
   expect digest_of_voyages("calm") == "2badd538f9331bb7"
-  expect digest_of_voyages("choppy") == "6d173bd5a0e7ac4f"
-  expect digest_of_voyages("stormy") == "4c18adfcfd50cd67"
+  expect digest_of_voyages("choppy") == "e7eb44be1bcc7daf"
+  expect digest_of_voyages("stormy") == "51cd3115b769011d"
 }
 
 // The same, with the answers left out.
@@ -122,10 +122,14 @@ fn expect_opened_if_hedges_matter(design: Design) {
     expect opened is none
   } else {
     expect opened?.worlds == [design.world] and opened?.wanted.bells[design.world] == bells
+
+    // Silence takes a loop of two. Otherwise each islander who never rings takes one hedge.
+    silent = bells.count(bell => bell is none)
+    expect opened?.par() == if silent == population { 2 } else { silent }
   }
 }
 
-test "each gift of two or three people opens just when it needs planting" {
+test "each gift of two or three people opens just when it needs planting, with a true par" {
   for code in 0..1 << 15 {
     if Design.from_code(code) is some(design) and design.population <= 3 {
       expect_opened_if_hedges_matter(design)

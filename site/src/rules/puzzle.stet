@@ -1,7 +1,10 @@
 // A puzzle asks for a schedule of bells. The only way to make one is from a garden that gives it.
+import ./chains { adds_hedges, bell_by_law }
 import ./forecast { Forecast }
 import ./garden { Garden }
-import ./island { Islander, World, world_limit }
+import ./island { Island, Islander, World, world_limit }
+
+part puzzle_lemmas
 
 // With several `worlds`, one set of hedges has to give the wanted bells in each of them.
 pub type Puzzle {
@@ -24,7 +27,7 @@ pub fn Puzzle.new(take worlds: List<World>, take answer: Garden) -> Puzzle {
   Puzzle { worlds, wanted: Forecast(answer.island()), answer }
 }
 
-// The number of hedges that's known to be enough.
+// A level's answer is written with the fewest hedges, and fewest.stet finds any other puzzle's.
 pub fn Puzzle.par(self) -> Int { @answer.planted.size }
 
 pub fn Puzzle.rumor_number(self, world: World) -> Int {
@@ -76,12 +79,23 @@ pub fn Puzzle.without_spare_hedges(self) -> Puzzle {
   claim result.answer.ground == @answer.ground
   claim every plot in result.answer.planted { @answer.planted.has(plot) }
   claim every world in @worlds { result.wanted.bells[world] == @wanted.bells[world] }
+  claim if is_won_bare(self) { result.par() == 0 }
 
   var leanest = self
-  for plot in @answer.planted {
+  for i, plot in @answer.planted {
+    invariant if is_won_bare(self) {
+      every kept in leanest.answer.planted { @answer.planted[i..].has(kept) }
+    }
+
     var answer = leanest.answer
     answer.set(plot, false)
     leaner = Puzzle(@worlds, answer)
+    prove if is_won_bare(self) {
+      every world in @worlds { leaner.wanted.bells[world] == @wanted.bells[world] }
+    } by {
+      any_part_wins(self, leaner)
+    }
+
     if @first_miss(leaner.wanted) is none { leanest = leaner }
   }
 

@@ -1,6 +1,7 @@
 // Puzzles without end. The same weather and seed always give the same one, so it can be shared.
 import random { Rng }
 
+import ./fewest { has_true_par, with_fewest_hedges }
 import ./garden { Garden, Ground }
 import ./island { Plot, Population, World, all_plots, world_limit }
 import ./puzzle { Puzzle }
@@ -14,13 +15,16 @@ pub table Weather | title: Str | population: Population | rumors: Size | hedges:
 
 pub fn discover(weather: Weather, seed: u32) -> Puzzle {
   // Par is never 0, which would be a puzzle with nothing to plant.
-  claim result.par() >= 2
+  claim result.par() >= 1
+  claim has_true_par(result)
 
   var rng = random.new(seed)
   loop {
     rough = Puzzle(pick_worlds(edit rng, weather), pick_garden(edit rng, weather))
     puzzle = rough.without_spare_hedges()
-    if puzzle.par() >= weather.hedges - 1 { return puzzle }
+
+    // This goes by the trimmed answer and not the true par, since links that have been sent do.
+    if puzzle.par() >= weather.hedges - 1 { return with_fewest_hedges(puzzle) }
   }
 }
 

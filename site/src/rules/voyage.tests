@@ -1,4 +1,5 @@
 import ./chain_law { schedule_by_law }
+import ./every_layout { expect_true_par }
 
 test "a discovered puzzle needs planting, has bells, and has an answer that works" {
   expect_fair(each(Weather.calm, Weather.choppy, Weather.stormy), u32(each(0..20)))
@@ -16,6 +17,11 @@ fn expect_fair(weather: Weather, seed: u32) {
     expect puzzle.wanted.bells[world] == schedule_by_law(puzzle.answer.island(), world)
     expect puzzle.wanted.bells[world].any(bell => bell is not none)
   }
+}
+
+test "no layout wins with fewer hedges than par" {
+  set_time_limit(120s)
+  expect_true_par(discover(each(Weather.calm, Weather.choppy, Weather.stormy), u32(each(0..20))))
 }
 
 test "a seed decides the puzzle" {

@@ -1,4 +1,4 @@
-import test_tabs { css, open_tab }
+import test_tabs { BrowserTab, css, open_tab }
 
 import ../playing { charted, count_hedges, let_days_pass, toggle }
 
@@ -109,14 +109,44 @@ test "asking why goes to the earlier of the wanted evening and the real one" {
   expect charted(tab, "heard") == "3--" and tab.texts(css(".sky")) == ["Evening 2"]
 }
 
-// The sender silenced three islanders with a loop of three hedges, where two are enough.
-test "beating a gift's par earns a star too" {
-  tab = open_tab("/?island=gift-12811")
-  toggle(tab, "Bo from Ada")
-  toggle(tab, "Ada from Bo")
+fn play(slug: Str, hedges: [Text]) -> BrowserTab {
+  tab = open_tab("/?island={slug}", browser: hedges.join(", "))
+
+  // A muted page stays in the simulated browser, which is quicker.
+  tab.click("Mute the bells")
+  for hides in hedges { toggle(tab, hides) }
   tab.click("Never")
-  expect tab.texts(css(".tally > *")) == ["2 hedges", "Par 3"]
-  expect tab.count(css(".verdict.solved h3 svg")) == 1 and tab.count(css(".verdict p")) == 0
+  tab
+}
+
+fn has_star(tab: BrowserTab) -> Bool {
+  tab.count(css(".verdict.solved h3 svg")) == 1 and tab.count(css(".verdict p")) == 0
+}
+
+fn tally(tab: BrowserTab) -> List<Text> { tab.texts(css(".tally > *")) }
+
+test "an uncharted island's par is the fewest hedges that win it" {
+  choppy = play("choppy-19", ["Bo from Ada", "Cy from Ada"])
+  expect choppy.texts(css(".evenings span")).join("") == "4––54–––45"
+  expect tally(choppy) == ["2 hedges", "Par 2"] and has_star(choppy)
+
+  stormy = play("stormy-1", ["Fay from Ada", "Eli from Cy", "Cy from Dot"])
+  expect tally(stormy) == ["3 hedges", "Par 3"] and has_star(stormy)
+  expect tally(open_tab("/?island=stormy-7")) == ["0 hedges", "Par 4"]
+}
+
+test "the hedges that an island was made with earn no star if fewer would do" {
+  wasteful = play("choppy-9", ["Cy from Ada", "Cy from Eli", "Dot from Bo", "Bo from Cy"])
+  expect wasteful.is_visible("For a star, do it with 3 hedges.") and not has_star(wasteful)
+
+  lean = play("choppy-9", ["Bo from Cy", "Cy from Dot", "Dot from Eli"])
+  expect tally(lean) == ["3 hedges", "Par 3"] and has_star(lean)
+}
+
+// The sender silenced three islanders with a loop of three hedges, where two are enough.
+test "a gift's par is the fewest hedges that win it" {
+  tab = play("gift-12811", ["Bo from Ada", "Ada from Bo"])
+  expect charted(tab, "wanted") == "---" and tally(tab) == ["2 hedges", "Par 2"] and has_star(tab)
 }
 
 test "Undo stays with the rumor that's being looked at" {
