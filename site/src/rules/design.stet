@@ -5,6 +5,7 @@ import ./forecast { Forecast }
 import ./garden { Garden, Ground }
 import ./island { Islander, Plot, Population, World, all_plots, eye_color, world_limit }
 import ./puzzle { Puzzle }
+import ./tracing
 
 pub data Design { population: Population, world: World, hedges: List<Plot> }
   where world < world_limit(population)
@@ -29,7 +30,10 @@ pub fn Design.puzzle(self) -> Puzzle {
 }
 
 // Whether its hedges change the bells. If they don't, it would make a gift with nothing to solve.
-pub fn Design.needs_planting(self) -> Bool { Puzzle([@world], @garden()).needs_planting() }
+pub fn Design.needs_planting(self) -> Bool {
+  bare = Garden(Ground { population: @population }, [])
+  tracing.schedule(@garden().island(), @world) != tracing.schedule(bare.island(), @world)
+}
 
 // Newcomers have brown eyes. If the last of the blue-eyed leaves, the first islander's turn blue.
 pub fn Design.resized(self, population: Population) -> Design {

@@ -1,7 +1,7 @@
 // The islands that a player can go to, and how an address names them.
 import ./almanac { levels }
 import ./design { Design }
-import ./garden { Garden, Ground }
+import ./garden { Garden }
 import ./level { Level }
 import ./puzzle { Puzzle }
 import ./voyage { Weather, discover }
@@ -22,7 +22,9 @@ pub fn Place.slug(self) -> Text {
 pub fn Place.read(slug: Str) -> Place? {
   // No gift that a link opens can be won by planting nothing.
   claim if result is some(:gift(design)) {
-    not design.puzzle().is_solved_by(Garden(Ground { population: design.population }, []))
+    if design.puzzle() returns puzzle {
+      if puzzle.is_solved_by(Garden(puzzle.answer.ground, [])) returns is_won { not is_won }
+    }
   }
 
   if slug == "own" { return :workshop }

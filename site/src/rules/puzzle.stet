@@ -71,8 +71,6 @@ pub fn Puzzle.is_solved_by(self, garden: Garden) -> Bool {
   @first_miss(Forecast(garden.island())) is none
 }
 
-pub fn Puzzle.needs_planting(self) -> Bool { not @is_solved_by(Garden(@answer.ground, [])) }
-
 // Cuts each hedge of the answer that makes no difference to the bells.
 pub fn Puzzle.without_spare_hedges(self) -> Puzzle {
   claim result.worlds == @worlds

@@ -1,14 +1,28 @@
 // The chain law as code. A forecast works out every world together, which is too slow for trying
 // thousands of layouts. This gets the same bells for just one world, by tracing its chain.
 import ./chains { bell_by_law, chain_of, has_loop, is_closed, is_hidden, is_loop }
-import ./forecast { Schedule }
+import ./forecast { Forecast, Schedule }
 import ./group { Group, is_in, is_within }
 import ./island { Island, Islander, World }
 
 pub fn schedule(island: Island, world: World) -> Schedule {
   claim result.size == island.population
   claim every who in 0..island.population { result[who] == bell_by_law(island, world, who) }
+  claim every full: Forecast {
+    if full.island == island and world < full.bells.size { result == full.bells[world] }
+  }
+
   claim terminates
+
+  prove every full: Forecast {
+    every who in 0..island.population {
+      if full.island == island and world < full.bells.size {
+        full.bells[world][who] == bell_by_law(island, world, who)
+      }
+    }
+  } by {
+    forecast.bells_follow_chain_law(full, world, who)
+  }
 
   chain = trace_chain(island, world)
   if finds_loop(island, chain) { return List.filled(island.population, none) }
