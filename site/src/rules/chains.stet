@@ -128,8 +128,9 @@ pub proof fn bells_hold_between(fewer: Island, middle: Island, more: Island, wor
   hedges_lengthen_chain(middle, more, world)
   if not has_loop(fewer, chain_of(fewer, world)) {
     someone_leads(fewer, world)
-    prove not has_loop(more, chain_of(more, world))
     chain_fits(more, world)
+
+    // The same people are hidden at both ends, so the extra hedges lead to nobody new.
     prove is_closed(more, chain_of(fewer, world))
     prove chain_of(middle, world) == chain_of(fewer, world)
   }

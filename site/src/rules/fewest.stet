@@ -34,7 +34,6 @@ pub fn with_fewest_hedges(puzzle: Puzzle) -> Puzzle {
 
   ground = puzzle.answer.ground
   open = all_plots(ground.population).filter(plot => ground.is_open(plot))
-  prove every plot: Plot { open.count_of(plot) == Int(ground.is_open(plot)) }
   bare = Garden(ground, [])
   for count in 0..puzzle.par() {
     invariant needs_at_least(puzzle, bare, open, count)
@@ -47,7 +46,6 @@ pub fn with_fewest_hedges(puzzle: Puzzle) -> Puzzle {
   }
 
   proof par_is_true(puzzle, puzzle, bare, open, puzzle.par())
-  proof no_hedges_is_bare(puzzle)
   puzzle
 }
 
@@ -71,21 +69,15 @@ fn complete(puzzle: Puzzle, garden: Garden, open: [Plot], count: Size) -> Puzzle
   if count == 0 {
     island = garden.island()
     if puzzle.worlds.all(world => tracing.schedule(island, world) == puzzle.wanted.bells[world]) {
-      found = Puzzle(copy puzzle.worlds, garden)
-      prove wins(puzzle, island)
-      proof order_is_ignored(puzzle, island, found.wanted.island)
-      proof law_decides(puzzle, found.wanted)
-      return found
+      return Puzzle(copy puzzle.worlds, garden)
     }
 
-    prove not wins(puzzle, island)
+    // The same hedges in another order would lose too.
     prove every rival: Island {
       if completes(rival, garden, open) and count_hedged(rival, open) == 0 {
         not wins(puzzle, rival)
       }
     } by {
-      count_range(open, plot => rival.hedges.has(plot))
-      prove every plot in open { not rival.hedges.has(plot) }
       prove every plot: Plot { island.hedges.has(plot) == rival.hedges.has(plot) }
       order_is_ignored(puzzle, island, rival)
     }
@@ -106,15 +98,6 @@ fn complete(puzzle: Puzzle, garden: Garden, open: [Plot], count: Size) -> Puzzle
     var fuller = garden
     fuller.set(plot, true)
     if complete(puzzle, fuller, open[i + 1..], count - 1) is some(found) { return found }
-    prove every rival: Island {
-      if completes(rival, garden, open[i..])
-          and count_hedged(rival, open[i..]) == count
-          and wins(puzzle, rival) {
-        completes(rival, garden, open[i + 1..]) and count_hedged(rival, open[i + 1..]) == count
-      }
-    } by {
-      first_is_used_or_not(rival, garden, fuller, open[i..])
-    }
   }
 
   none

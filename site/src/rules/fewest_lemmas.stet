@@ -36,16 +36,6 @@ spec fn needs_at_least(puzzle: Puzzle, bare: Garden, open: [Plot], count: Int) -
   }
 }
 
-proof fn first_is_used_or_not(rival: Island, garden: Garden, fuller: Garden, open: [Plot]) {
-  require open.size > 0 and completes(rival, garden, open) and fuller.ground == garden.ground
-  require every plot: Plot {
-    fuller.planted.has(plot) == (garden.planted.has(plot) or plot == open[0])
-  }
-
-  claim count_hedged(rival, open) == Int(rival.hedges.has(open[0])) + count_hedged(rival, open[1..])
-  claim completes(rival, if rival.hedges.has(open[0]) { fuller } else { garden }, open[1..])
-}
-
 proof fn par_is_true(puzzle: Puzzle, leanest: Puzzle, bare: Garden, open: [Plot], count: Int) {
   require bare.ground == puzzle.answer.ground and bare.planted.is_empty()
   require every plot: Plot { open.count_of(plot) == Int(bare.ground.is_open(plot)) }

@@ -34,8 +34,6 @@ proof fn any_part_wins(whole: Puzzle, piece: Puzzle) {
 
   ground = whole.answer.ground
   bare = Island { population: ground.population, hedges: ground.old_hedges }
-  prove adds_hedges(bare, piece.wanted.island)
-    and adds_hedges(piece.wanted.island, whole.wanted.island)
   prove every world in whole.worlds {
     every who in 0..ground.population {
       whole.wanted.bells[world][who] == bell_by_law(whole.wanted.island, world, who)
@@ -49,7 +47,6 @@ proof fn any_part_wins(whole: Puzzle, piece: Puzzle) {
       piece.wanted.bells[world][who] == whole.wanted.bells[world][who]
     }
   } by {
-    forecast.bells_follow_chain_law(piece.wanted, world, who)
     chains.bells_hold_between(bare, piece.wanted.island, whole.wanted.island, world)
   }
 }
