@@ -23,7 +23,7 @@ The browser keeps your stars for the twenty puzzles, and your own island, which 
 - A puzzle opens on day 1, with nothing to undo, and wins nothing until the days pass.
 - Saving one puzzle's hedges never disturbs another's.
 
-If two tabs save the same thing within a few milliseconds, one of the changes may be lost.
+If two tabs save your stars, your own island or one puzzle's hedges within a few milliseconds, one of the changes may be lost. If the browser won't save, the page says so. A tab that the browser duplicates or restores counts as the one that it came from.
 
 Undo takes back any change to the hedges, or on your own island to the people and their eyes. It forgets its steps when you leave the island, or another tab changes it.
 
@@ -46,7 +46,7 @@ Undo takes back any change to the hedges, or on your own island to the people an
 - For any hedges and eyes, and on every day without end, an islander has rung exactly when rule 1 says, going only by the bells of earlier evenings. So a schedule's "never" means never.
 - The possibilities considered are all the colorings with at least one pair of blue eyes.
 - On an island of *n* people, no bell comes after evening *n*, and nobody's possibilities change after the day that follows. So the chart's "Never" column and the "Later" tab can stand for the rest of time.
-- The schedules agree with a second method that never looks at possibilities (chains.stet, which is a spoiler).
+- The schedules agree with a second method that never looks at possibilities (chains.stet, which is a spoiler), and so does the quick way of working out one schedule (tracing.stet).
 - Whoever is hidden from someone with blue eyes never rings.
 - Working out the bells always ends, and never panics.
 - An evening's list of ringers has each of its bells once, and no other.
@@ -60,6 +60,8 @@ Undo takes back any change to the hedges, or on your own island to the people an
 
 **The puzzles**
 - A puzzle's target is the schedule of a layout whose planted hedges are all on open ground. Making a puzzle keeps its rumors, rocks and yews. So does trimming its answer, which also keeps its target and adds no hedge. That trimming leaves no spare hedge is only tested.
+- No layout wins a generated puzzle or a gift with fewer hedges than its par, and one wins with exactly par. Finding that layout keeps the puzzle's rumors, rocks, yews and target. For the twenty puzzles, par is only tested.
+- A generated puzzle's par is never 0, and no gift that a link opens can be won by planting nothing. That every other gift does open is only tested.
 - An attempt's bells are accepted exactly when they match the target in every rumor. Otherwise the miss is the first bell that differs, with the evenings when it was really wanted and heard.
 - No hedge is planted on rocks, on a yew or twice, and every hedge that's asked for on open ground is planted. Planting or cutting one leaves the others alone. A stroke plants or cuts just the plots that it picked, and one from an islander to another changes just the hedge that hides the second from the first. Which plots any other stroke picks, and who is under the pointer, are only tested.
 - Adding a win to the record makes that level's best the fewer of its old best and this win's hedges, and changes no other level. A level has a star just when its best is within par. That the page records only real wins, with the right level and count, is only tested.
@@ -68,20 +70,23 @@ Undo takes back any change to the hedges, or on your own island to the people an
 - Its number reads back as the same people, eyes and hedges. The garden that's made from it has just those hedges, and its puzzle asks for the bells that it gives. Putting that number in an address, and saving it, are only tested.
 - Changing someone's eyes changes nothing else, and is refused just when they're the last blue pair. Changing the number of islanders keeps the hedges and eyes of those who stay, except that Ada's turn blue if nobody else's would be.
 
-**Where the proofs stop.** They're about the functions in site/src/rules, when they return, and only working out the bells is proved always to return. They say nothing of which values the page passes to those functions, or of how it draws their answers. The claims use `eye_color`, `Level.par`, `Puzzle.par`, `islander_at` and `Stroke.plots` as the code does, so read those as part of the rules.
+**Where the proofs stop.** They're about the functions in site/src/rules, when they return, and only working out the bells is proved always to return. They say nothing of which values the page passes to those functions, or of how it draws their answers. The claims use `eye_color`, `Level.par`, `islander_at` and `Stroke.plots` as the code does, so read those as part of the rules.
 
 ## What's checked as it runs
 
-A world or an islander has to belong to the island that it's used with, and a puzzle needs at least one rumor. A call that broke one of those would panic. A link or a saved number that isn't a real island is refused.
+A world or an islander has to belong to the island that it's used with, and a puzzle needs at least one rumor. A call that broke one of those would panic. A link or a saved number that isn't a real island is refused. Saved hedges that can't be read leave that one puzzle bare.
 
 ## What's only tested
 
 - Links keep their meaning. links.tests fixes each part of a gift's number, and the puzzles of seven gifts, three levels and over a hundred seeds of each weather. returning.tests opens old links and saves in the page itself. If one of those fails, mend the code and not the answer.
-- Each of the twenty pars is the fewest hedges possible, and each level has the rocks and yews that are written for it. For a generated or shared puzzle, par can be reached, and might be beaten.
-- Generating a puzzle ends, and gives one that has bells and needs some planting.
+- A gift opens just when its hedges change the bells. That's tried on every gift of two or three people, and on drawn ones of any size.
+- Each of the twenty pars is the fewest hedges possible, and each level has the rocks and yews that are written for it.
+- Generating a puzzle ends, and gives one that has bells.
 - The chart, the map and the notebook agree with a plain model on every day of 17 islands (any_island.tests).
 - After each event of every page test, the ground and the rumor being played are the puzzle's own, and your own island is the one that's saved.
 - Two tabs that change your own island stay the same, and Undo and Redo go through every kind of change to it (own_island.tests).
+- Which hedges a puzzle opens with, as three tabs change, reload and close, agrees with a plain model (kept_hedges.tests).
+- A held Enter or Space acts once on every plot and islander of two levels (views/map.tests).
 - Which notes are played on each evening, in a rumor or a daydream too, and that none starts while muted (state/chimes.tests). One that's already sounding fades out. Of the Web Audio that makes a note, only that it raises no error is tested.
 - The rest of the page: the verdict, the other wording, strokes by mouse and finger, the keyboard, undo, saving, several tabs that win at once, and narrow screens. One test plays the whole game. The hints aren't tested, and nor are the lessons but the second.
 
@@ -89,7 +94,7 @@ A world or an islander has to belong to the island that it's used with, and a pu
 
 | In site/src | What it has |
 |-|-|
-| rules/ | Plain functions and their claims. Start with forecast.stet. group.stet, chains.stet and chain_proof.stet are only for proofs. |
+| rules/ | Plain functions and their claims. Start with forecast.stet. fewest.stet finds par. chains.stet, chain_proof.stet and the lemmas' files are only for proofs. |
 | state/ | The page's vars, and what changes them. |
 | views/ | The HTML and SVG, each with its styles, and the page tests. |
 
