@@ -11,12 +11,13 @@ It's written in Stet, whose pages are experimental. It has been tried only in Ch
 
 ## How to play
 
-- **Plant** by drawing across the soil in front of someone, by tapping it, or by dragging from them to the person you want hidden. Do it again to cut. Tab works too, with Enter or Space. On a plot or an islander, one press acts once, however long it's held.
+- **Plant** by drawing across the soil in front of someone, by tapping it, or by dragging from them to the person you want hidden. Do it again to cut. Tab works too, with Enter or Space. On a plot, an islander or the gardener's buttons, one press acts once, however long it's held. The other buttons may repeat under a held key. A blocked line of sight is dotted, and has an arrowhead at the person who's hidden.
 - **Let the days pass** to hear the bells, or pick an evening in the chart. Any hedges that give the wanted bells win, and no more than par earns a star.
 - **Tap an islander** to see the possibilities that they still believe in on each day, and which bell or silence ruled out each of the others. Tap a possibility to step inside it, and ask what the people there would believe, as deep as you like.
+- **Ask the gardener** what to do with the hedges that you've planted, on any island but your own. The button is hidden only while a win in par is showing.
 - **All islands** has twenty puzzles. Later ones add rocks, yews that can't be cut, and *rumors*: several sets of eye colors that one layout has to suit. It also has endless generated puzzles, and an island of your own, which you can send to a friend as a link once its hedges change the bells. A gift whose bells are the same without any hedges is treated as a link that leads to no island.
 
-The browser keeps your stars for the twenty puzzles, and your own island, which is the same in every tab. It also keeps the hedges of each level, generated puzzle and gift:
+The browser keeps your stars and sprouts for the twenty puzzles, which puzzles the gardener has helped with, and your own island, which is the same in every tab. It also keeps the hedges of each level, generated puzzle and gift:
 
 - A tab where you've changed that puzzle's hedges keeps its own layout, through reloads too, so two tabs can try different ones.
 - Any other tab opens the puzzle with the layout that was changed last, in whichever tab. Undo, Redo and cutting all hedges are changes. Opening a puzzle isn't.
@@ -27,6 +28,20 @@ If two tabs save your stars, your own island or one puzzle's hedges within a few
 
 Undo takes back any change to the hedges, or on your own island to the people and their eyes. It forgets its steps when you leave the island, or another tab changes it.
 
+### The gardener
+
+A *best layout* wins every rumor with exactly par hedges. The gardener aims for whichever are nearest to your hedges, counting each cut or planting as one change. The next step is a change that brings you one nearer: cutting a *hopeless* hedge if there is one, or else any other cut, or else a planting. A hedge is hopeless if, alone with the yews, it silences someone who should ring in some rumor. Ties go by who stands behind the hedge, and then by who's hidden, from Ada to Fay.
+
+Each press gives one more answer:
+
+1. How many hedges there are to cut and to plant. For a best layout that's "Nothing to change", and there's no more to ask.
+2. Who stands behind the next step's plot. They're marked on the map.
+3. The step itself, with its plot marked, and whom a hopeless hedge silences. "Do it" makes that change, like any other.
+
+The answers stay until the hedges change, or you leave or reload. Asking isn't a change.
+
+**The third answer costs the star,** and its button says so. The puzzle is then *helped*, for good and in every tab. A helped win in par shows a sprout, which counts as solved but not as a star, and a helped win over par is offered no star. A level that already has its star keeps it, and all help there is free. Nor is there a warning on a puzzle that's already helped. Help goes by a puzzle's link, as its hedges do.
+
 ## The rules that it keeps
 
 1. An islander rings on the first evening when every possibility that fits their sight, and the bells so far, agrees on their color.
@@ -36,7 +51,10 @@ Undo takes back any change to the hedges, or on your own island to the people an
 5. No layout wins a puzzle with fewer hedges than its par, and some layout wins with exactly par.
 6. A link to a puzzle that needs planting always opens that same puzzle: its people, eyes, rumors, rocks, yews and wanted bells.
 7. Closing a tab never loses the hedges that you changed last on a puzzle.
-8. Reaching an evening plays the notes of just those who ring on it, and nothing plays while muted.
+8. Reaching an evening plays the notes of just those who ring on it, and no note starts while muted. One that's already sounding may fade out after Mute.
+9. From any hedges, following the gardener reaches a best layout in exactly as many changes as the first answer counted, and no fewer would do.
+10. When the gardener says that someone can never ring with a hedge, that's true whatever else you plant.
+11. A helped puzzle never earns a star, and asking never takes away a star that a level has earned.
 
 **A hedge works one way.** It blocks the view of the islander behind it, who can still be seen, and it takes two to block both ways. A search of every two-way layout for up to six islanders found only the classic schedule or total silence, so two-way hedges would leave no puzzle.
 
