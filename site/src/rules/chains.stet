@@ -136,6 +136,14 @@ pub proof fn bells_hold_between(fewer: Island, middle: Island, more: Island, wor
   }
 }
 
+// No hedge brings back a bell.
+pub proof fn silence_stays(fewer: Island, more: Island, world: World, who: Islander) {
+  require adds_hedges(fewer, more) and bell_by_law(fewer, world, who) is none
+  claim bell_by_law(more, world, who) is none
+
+  hedges_lengthen_chain(fewer, more, world)
+}
+
 proof fn hedges_lengthen_chain(fewer: Island, more: Island, world: World) {
   require adds_hedges(fewer, more)
 

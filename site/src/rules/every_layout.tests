@@ -1,4 +1,4 @@
-// A slow, plain check of a puzzle's par, which shares no code with the search in fewest.stet.
+// Slow, plain ways to try every layout, which share no code with the search in fewest.stet.
 import ./chain_law { schedule_by_law }
 import ./island { Island, Plot, all_plots }
 import ./puzzle { Puzzle }
@@ -26,4 +26,24 @@ fn can_solve(puzzle: Puzzle, edit island: Island, open: [Plot], spare: Int) -> B
   }
 
   false
+}
+
+// The planted hedges of each layout that wins with exactly par, in the order of `all_plots`.
+pub fn every_best_layout(puzzle: Puzzle) -> List<List<Plot>> {
+  ground = puzzle.answer.ground
+  open = all_plots(ground.population).filter(plot => ground.is_open(plot))
+  choices(open, puzzle.par()).filter(planted => {
+    island = Island { population: ground.population, hedges: ground.old_hedges + planted }
+    puzzle.worlds.all(world => schedule_by_law(island, world) == puzzle.wanted.bells[world])
+  })
+}
+
+fn choices(plots: [Plot], count: Int) -> List<List<Plot>> {
+  if count == 0 { return [[]] }
+  var found = List<List<Plot>>()
+  for i, plot in plots {
+    for rest in choices(plots[i + 1..], count - 1) { found.push([plot] + rest) }
+  }
+
+  found
 }

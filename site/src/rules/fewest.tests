@@ -1,8 +1,9 @@
 import random
 
-import ./every_layout { expect_true_par }
+import ./almanac { levels }
+import ./every_layout { every_best_layout, expect_true_par }
 import ./garden { Ground }
-import ./island { World }
+import ./island { World, all_plots }
 
 fn plots(pairs: [(Int, Int)]) -> List<Plot> {
   pairs.map(((viewer, hidden)) => Plot { viewer, hidden })
@@ -43,4 +44,17 @@ test "on any ground and with any rumors, it agrees with trying every layout" (se
   puzzle = with_fewest_hedges(rough)
   expect rough.is_solved_by(puzzle.answer)
   if puzzle.par() > 0 { expect_true_par(puzzle) }
+  expect best_layouts(puzzle).map(layout => layout.planted) == every_best_layout(puzzle)
+}
+
+test "it lists every best layout of each level" {
+  set_time_limit(120s)
+  puzzle = levels[each(0..levels.size)].puzzle()
+  expect best_layouts(puzzle).map(layout => layout.planted) == every_best_layout(puzzle)
+}
+
+// Any tree of hedges that grows from Fay will do, and six people make 6^4 of those.
+test "the last bell of six has 1,296 best layouts" {
+  row = plots([(5, 0), (0, 1), (1, 2), (2, 3), (3, 4)])
+  expect best_layouts(Puzzle([0b100000], Garden(Ground { population: 6 }, row))).size == 1296
 }

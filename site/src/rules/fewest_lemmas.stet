@@ -7,12 +7,10 @@ spec fn is_same(a: Puzzle, b: Puzzle) -> Bool {
     and every world in b.worlds { a.wanted.bells[world] == b.wanted.bells[world] }
 }
 
-spec fn wins(puzzle: Puzzle, island: Island) -> Bool {
-  every world in puzzle.worlds {
-    every who in 0..puzzle.answer.ground.population {
-      puzzle.wanted.bells[world][who] == bell_by_law(island, world, who)
-    }
-  }
+// Each of the plots is listed once, and could still be planted.
+spec fn are_free(garden: Garden, plots: [Plot]) -> Bool {
+  (every plot: Plot { plots.count_of(plot) <= 1 })
+    and every plot in plots { garden.ground.is_open(plot) and not garden.planted.has(plot) }
 }
 
 // `rival` has the garden's yews and hedges, and any others that it has are on `open` plots.
@@ -83,5 +81,87 @@ proof fn order_is_ignored(puzzle: Puzzle, a: Island, b: Island) {
     every who in 0..a.population { bell_by_law(a, world, who) == bell_by_law(b, world, who) }
   } by {
     chains.bells_hold_between(a, b, a, world)
+  }
+}
+
+proof fn counts_hedges(layout: Garden, island: Island, bare: Garden, open: [Plot]) {
+  require bare.ground == layout.ground and bare.planted.is_empty() and is_island_of(island, layout)
+  require every plot: Plot { open.count_of(plot) == Int(bare.ground.is_open(plot)) }
+  claim completes(island, bare, open) and count_hedged(island, open) == layout.planted.size
+
+  hedged = open.filter(plot => island.hedges.has(plot))
+  prove is_permutation(hedged, layout.planted)
+}
+
+proof fn winner_gives_same_puzzle(puzzle: Puzzle, other: Puzzle) {
+  require other.worlds == puzzle.worlds and is_winner(puzzle, other.answer)
+  claim is_same(other, puzzle)
+
+  prove wins(puzzle, other.wanted.island)
+
+  law_decides(puzzle, other.wanted)
+}
+
+proof fn answer_is_best(puzzle: Puzzle) {
+  claim is_best(puzzle, puzzle.answer)
+
+  law_decides(puzzle, puzzle.wanted)
+  prove is_island_of(puzzle.wanted.island, puzzle.answer)
+}
+
+spec fn is_left_to_hide(puzzle: Puzzle, island: Island, who: Islander) -> Bool {
+  who < puzzle.answer.ground.population
+    and (every hedge in island.hedges { hedge.hidden != who })
+    and any world in puzzle.worlds {
+      puzzle.wanted.bells[world][who] is none
+        and any bell in puzzle.wanted.bells[world] { bell is not none }
+    }
+}
+
+proof fn each_takes_a_hedge(
+  puzzle: Puzzle,
+  garden: Garden,
+  island: Island,
+  open: [Plot],
+  left: Group,
+  rival: Island,
+) {
+  require garden.ground == puzzle.answer.ground and is_island_of(island, garden)
+  require every who: Islander {
+    if is_in(who, left) { is_left_to_hide(puzzle, island, who) }
+  }
+
+  require completes(rival, garden, open) and wins(puzzle, rival)
+  claim count_hedged(rival, open) >= headcount(left)
+
+  prove every who: Islander {
+    if is_in(who, left) {
+      any plot in open { plot.hidden == who and rival.hedges.has(plot) }
+    }
+  } by {
+    prove any viewer: Islander { chains.hides(rival, viewer, who) }
+  }
+
+  a_hedge_hides_one(rival, open, left)
+}
+
+proof fn a_hedge_hides_one(island: Island, plots: [Plot], hidden: Group) {
+  require every who: Islander {
+    if is_in(who, hidden) {
+      any plot in plots { plot.hidden == who and island.hedges.has(plot) }
+    }
+  }
+
+  claim count_hedged(island, plots) >= headcount(hidden)
+
+  if plots.is_empty() {
+    group.only_zero_is_empty(hidden)
+  } else if island.hedges.has(plots[0]) {
+    first = plots[0].hidden
+    others = group.group_where(who => is_in(who, hidden) and who != first)
+    group.one_more(others, hidden, first)
+    a_hedge_hides_one(island, plots[1..], others)
+  } else {
+    a_hedge_hides_one(island, plots[1..], hidden)
   }
 }

@@ -1,5 +1,5 @@
 // The hedges that a player has planted, and the ground that limits where they can go.
-import ./island { Island, Plot, Population }
+import ./island { Island, Plot, Population, all_plots }
 
 // Old hedges can't be cut, and nothing grows on rocks.
 pub data Ground { population: Population, old_hedges: List<Plot> = [], rocks: List<Plot> = [] }
@@ -12,6 +12,12 @@ pub fn Ground.is_open(self, plot: Plot) -> Bool {
       and every taken in @old_hedges + @rocks { taken != plot })
 
   plot.fits(@population) and not @old_hedges.has(plot) and not @rocks.has(plot)
+}
+
+pub fn Ground.open_plots(self) -> List<Plot> {
+  claim every plot: Plot { result.count_of(plot) == Int(@is_open(plot)) }
+
+  all_plots(@population).filter(plot => @is_open(plot))
 }
 
 pub type Growth = bare | hedge | old_hedge | rocks
