@@ -1,0 +1,100 @@
+import random { Rng }
+
+import ./almanac { levels }
+import ./chain_law { schedule_by_law }
+import ./every_layout { every_best_layout }
+import ./fewest { with_fewest_hedges }
+import ./forecast { Forecast }
+import ./garden { Ground }
+import ./island { World }
+import ./place { Place }
+
+fn toggled(planted: [Plot], plot: Plot) -> List<Plot> {
+  if planted.has(plot) { planted.filter(other => other != plot) } else { planted + [plot] }
+}
+
+fn changes_to(layout: [Plot], planted: [Plot]) -> Int {
+  all_plots(6).count(plot => layout.has(plot) != planted.has(plot))
+}
+
+// The ticket's words, done slowly: it tries each change, and sees whether that's one nearer.
+fn plain_advice(puzzle: Puzzle, best: [List<Plot>], planted: [Plot]) -> Advice {
+  goal = best.min_by(layout => changes_to(layout, planted)) else panic("no layout wins in par")
+  distance = changes_to(goal, planted)
+  useful = all_plots(6).filter(plot => {
+    best.map(layout => changes_to(layout, toggled(planted, plot))).min() == distance - 1
+  })
+
+  cuts = useful.filter(plot => planted.has(plot))
+  steps = cuts.filter_map(plot => plain_hopeless_cut(puzzle, plot))
+    + cuts.map(plot => Step { plot, change: :cut })
+    + useful.map(plot => Step { plot, change: :plant })
+  to_cut = planted.count(plot => not goal.has(plot))
+  Advice { to_cut, to_plant: distance - to_cut, step: steps.first() }
+}
+
+fn plain_hopeless_cut(puzzle: Puzzle, plot: Plot) -> Step? {
+  ground = puzzle.answer.ground
+  island = Island { population: ground.population, hedges: ground.old_hedges + [plot] }
+  for world in puzzle.worlds {
+    for who, wanted in puzzle.wanted.bells[world] {
+      if wanted is not none and schedule_by_law(island, world)[who] is none {
+        return Step { plot, change: :cut_hopeless(Silenced { world, who }) }
+      }
+    }
+  }
+
+  none
+}
+
+// Follows the gardener from bare ground, from full ground, and from some layouts in between.
+fn expect_good_advice(puzzle: Puzzle, edit rng: Rng) {
+  (ground, best) = (puzzle.answer.ground, every_best_layout(puzzle))
+  open = ground.open_plots()
+  for size in [0, 1, 2, 3, 4, 6, open.size] {
+    var garden = Garden(ground, rng.sample(open, min(size, open.size)))
+    first = advise(puzzle, garden)
+    var changes = 0
+    loop {
+      advice = advise(puzzle, garden)
+      expect advice == plain_advice(puzzle, best, garden.planted)
+      step = advice.step else break
+      if step.change is :cut_hopeless(silenced) {
+        expect Forecast(garden.island()).bells[silenced.world][silenced.who] is none
+      }
+
+      garden.set(step.plot, step.change == :plant)
+      changes += 1
+    }
+
+    expect changes == first.to_cut + first.to_plant
+    expect puzzle.is_solved_by(garden) and garden.planted.size == puzzle.par()
+  }
+}
+
+test "on each level, the gardener agrees with a plain model all the way to a best layout" {
+  set_time_limit(120s)
+  number = each(0..levels.size)
+  var rng = random.new(number)
+  expect_good_advice(levels[number].puzzle(), edit rng)
+}
+
+test "and on generated puzzles and gifts, with the largest searches" {
+  set_time_limit(120s)
+  slug = each("calm-7", "choppy-9", "stormy-7", "stormy-201", "gift-12811", "gift-279241048326")
+  var rng = random.new(slug.size)
+  expect_good_advice(Place.read(slug)?.puzzle() else panic("that's no puzzle"), edit rng)
+}
+
+test "and on any ground, with any rumors" (seed: u32) {
+  set_time_limit(120s)
+  var rng = random.new(seed)
+  population = rng.between(3, 4)
+  var shuffled = all_plots(population)
+  rng.shuffle(edit shuffled)
+  ground = Ground { population, old_hedges: shuffled[..rng.below(3)], rocks: shuffled[2..3] }
+  worlds: List<World> =
+    List.filled_by(rng.between(1, 3), _ => rng.between(1, 2.pow(population) - 1))
+  rough = Puzzle(worlds, Garden(ground, shuffled[3..rng.between(3, 6)]))
+  expect_good_advice(with_fewest_hedges(rough), edit rng)
+}
