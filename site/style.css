@@ -15,6 +15,7 @@
   --gold: #f5b92e;
   --right: #1f7a45;
   --wrong: #bf3b26;
+  --advice: #b81d86;
   --night: #3b3f7a;
   --sunset: 900ms;
 

@@ -1,5 +1,5 @@
 // The steps and readings that the page tests share.
-import test_tabs { BrowserTab, css, wait }
+import test_tabs { BrowserTab, css, open_tab, wait }
 
 import ./rules/cast { name_of }
 import ./rules/layout { Point }
@@ -7,6 +7,15 @@ import ./rules/puzzle { Puzzle }
 
 // Plants or cuts a hedge by the keyboard, as in `toggle(tab, "Bo from Ada")`.
 pub fn toggle(tab: BrowserTab, hides: Str) { tab.press_in("Hide {hides}", "enter") }
+
+// Opens an island and plants some hedges. It's muted, so it stays in the quicker, simulated
+// browser.
+pub fn open_with(slug: Str, hedges: [Text]) -> BrowserTab {
+  tab = open_tab("/?island={slug}")
+  if tab.attribute("Mute the bells", "aria-pressed") != "true" { tab.click("Mute the bells") }
+  for hides in hedges { toggle(tab, hides) }
+  tab
+}
 
 pub fn plant_answer(tab: BrowserTab, puzzle: Puzzle) {
   for plot in puzzle.answer.planted {
@@ -28,6 +37,19 @@ pub fn draw(tab: BrowserTab, points: [Point]) {
   for point in points[1..] { move_to(tab, point) }
   tab.pointer_up()
 }
+
+pub fn hold(tab: BrowserTab, target: Str, key: Str, repeats: Int = 0) {
+  tab.focus(target)
+  tab.key_down(key)
+  for _ in 0..repeats { tab.key_repeat(key) }
+  tab.key_up(key)
+}
+
+pub fn ask(tab: BrowserTab, times: Int = 1) {
+  for _ in 0..times { tab.click(css("#ask")) }
+}
+
+pub fn answers(tab: BrowserTab) -> List<Text> { tab.texts(css("[aria-live=polite] .answer")) }
 
 pub fn let_days_pass(tab: BrowserTab) {
   tab.click("Let the days pass")

@@ -2,6 +2,7 @@
 import ./beliefs { Clue }
 import ./cast { name_of }
 import ./forecast { Forecast, can_deduce }
+import ./gardener { Advice }
 import ./island { Island, Islander, Population, World, eye_color }
 import ./puzzle { Miss }
 
@@ -11,6 +12,15 @@ pub fn describe_miss(miss: Miss) -> Text {
   did = if miss.heard is some(evening) { "rang on evening {evening}" } else { "never rang" }
   should = if miss.wanted is some(evening) { "ring on evening {evening}" } else { "never ring" }
   "{name_of(miss.who)} {did}, but should {should}."
+}
+
+pub fn describe_changes(advice: Advice) -> Text {
+  match (advice.to_cut, advice.to_plant) {
+    (0, 0) => "Nothing to change. Let the days pass."
+    (to_cut, 0) => "{to_cut} to cut."
+    (0, to_plant) => "{to_plant} to plant."
+    (to_cut, to_plant) => "{to_cut} to cut and {to_plant} to plant."
+  }
 }
 
 pub fn describe_world(population: Population, world: World) -> Text {

@@ -6,6 +6,7 @@ import ../rules/forecast { Forecast }
 import ../rules/garden { Garden, Ground }
 import ../rules/island { Plot, World }
 import ../rules/puzzle { Puzzle }
+import ./advice
 import ./days
 import ./drawing
 import ./mind
@@ -28,6 +29,7 @@ pub live outcome = Forecast(@garden.island())
 pub live wanted = @puzzle?.wanted else @outcome
 pub live miss = @puzzle?.first_miss(@outcome)
 pub live is_won = days.is_over and @puzzle is not none and @miss is none
+pub live is_won_in_par = @is_won and @puzzle is some(it) and @garden.planted.size <= it.par()
 pub live can_undo = @history.can_undo()
 pub live can_redo = @history.can_redo()
 
@@ -46,6 +48,7 @@ pub fn begin(take new_puzzle: Puzzle?, take first_garden: Garden, first_world: W
   @garden = first_garden
   @world = first_world
   @history.clear()
+  advice.forget()
   drawing.cancel()
   mind.close()
   days.rewind()
@@ -73,6 +76,7 @@ fn adopt(take next: Setup) {
   }
 
   @garden = next.garden
+  advice.forget()
 
   // In a puzzle the eyes are just the rumor that's being looked at, which Undo leaves alone.
   if @puzzle is none { @world = next.world }

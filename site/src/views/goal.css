@@ -1,6 +1,6 @@
 header { display: grid; gap: .35rem }
 
-.controls { display: flex; align-items: center; gap: .75rem }
+.controls { display: flex; flex-wrap: wrap; align-items: center; gap: 0 .75rem }
 .tally { display: grid; min-width: 4.8rem; line-height: 1.25 }
 .tally small { color: var(--muted-foreground) }
 .play { flex: 1; min-height: 2.8rem; font-size: 1rem }
@@ -17,7 +17,7 @@ details { margin: 0; padding: 0; border: 0 }
 summary { padding: 0; font-weight: 400; color: var(--muted-foreground) }
 details p { padding-top: .3rem }
 
-/* On a phone, this keeps the map in view when the days are set going. */
+/* On a phone, this keeps the map in view when the days are set going, or the gardener marks it. */
 @media (width < 760px) {
   .controls { order: -1 }
 }

@@ -6,6 +6,7 @@ import ../state/days
 import ../state/game
 import ../state/travel
 import ./chart { BellChart }
+import ./gardener { Gardener }
 import ./rumors { Rumors }
 import ./verdict { Verdict }
 import ./workbench { Casting, Sharing }
@@ -52,6 +53,7 @@ view Controls() {
       if game.puzzle is some(puzzle) { <small>"Par {puzzle.par()}"</small> }
     </p>
     <PlayButton/>
+    if game.puzzle is not none { <Gardener/> }
   </div>
 }
 

@@ -23,6 +23,9 @@ svg {
 .islander[aria-pressed=true] .spotlight { fill: #fff7c4cc }
 .islander:focus-visible .spotlight { stroke: white }
 
+.ring { fill: none; stroke: var(--advice); stroke-width: 7; pointer-events: none }
+.ring.edge { stroke: white; stroke-width: 13 }
+
 .trail {
   fill: none;
   stroke: #1c6b3566;

@@ -3,6 +3,7 @@
 import ../rules/cast { name_of, person }
 import ../rules/island { Islander, Plot, all_plots, eye_color }
 import ../rules/layout { figure_reach, map_size, speech_offset, spot }
+import ../state/advice
 import ../state/days
 import ../state/drawing
 import ../state/game
@@ -70,16 +71,19 @@ view Resident(who: Islander) {
 
   <g
     class="islander"
+    class.marked={advice.viewer == who}
     role="button"
     tabindex="0"
     aria-pressed={mind.chosen == who}
     aria-label="{name_of(who)}, {@eyes.name} eyes"
+    aria-describedby={if advice.viewer == who { "gardener-viewer" }}
     transform="translate({spot(game.population, who).svg()})"
     on.click={if event.click_count == 0 { mind.choose(who) }}
     on.keydown.enter={if not event.repeat { mind.choose(who) }}
     on.keydown.space.prevent={if not event.repeat { mind.choose(who) }}
   >
     <circle class="spotlight" r={figure_reach}/>
+    if advice.viewer == who { <Ring radius={figure_reach - 4.0}/> }
     <Figure person={person(who)} eyes={@known_eyes}/>
     if not days.is_evening and not mind.is_dreaming {
       <Wanted evening={game.wanted.bells[game.world][who]} place={@outward}/>
@@ -89,4 +93,10 @@ view Resident(who: Islander) {
       if evening < days.day { <HasRung evening={evening} place={@outward}/> }
     }
   </g>
+}
+
+// The gardener's mark. Its pale edge shows by day and by night.
+view Ring(radius: F64) {
+  <circle class="ring edge" r={radius}/>
+  <circle class="ring" r={radius}/>
 }

@@ -1,7 +1,7 @@
 import random
 import test_tabs { BrowserTab, css, open_blank_tab, open_tab, wait }
 
-import ../playing { count_hedges, draw, is_hedged, move_to, toggle }
+import ../playing { count_hedges, draw, hold, is_hedged, move_to, toggle }
 import ../rules/layout { Point, bearing, on_plot }
 
 with test_tabs
@@ -199,11 +199,4 @@ test "holding Space on the map doesn't scroll the page" {
   hold(tab, target, "space", repeats: 3)
   wait(1s)
   expect tab.bounding_box(css(".top-bar")).y == top
-}
-
-fn hold(tab: BrowserTab, target: Str, key: Str, repeats: Int = 0) {
-  tab.focus(target)
-  tab.key_down(key)
-  for _ in 0..repeats { tab.key_repeat(key) }
-  tab.key_up(key)
 }

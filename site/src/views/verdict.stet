@@ -29,13 +29,11 @@ view Missed(puzzle: Puzzle, miss: Miss) {
 }
 
 view Solved(puzzle: Puzzle) {
-  live is_in_par = game.garden.planted.size <= puzzle.par()
-
   <div class="verdict solved">
     <h3>
-      "Right on schedule!" if @is_in_par { <Icon name={icons.star}/> }
+      "Right on schedule!" if game.is_won_in_par { <Icon name={icons.star}/> }
     </h3>
-    if not @is_in_par {
+    if not game.is_won_in_par {
       <p>"For a star, do it with {puzzle.par().with_noun("hedge", "hedges")}."</p>
     } else if travel.here.as_level() is some(level) and not level.lesson.is_empty() {
       <p>{level.lesson}</p>

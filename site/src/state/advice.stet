@@ -1,0 +1,26 @@
+// What the gardener has said about the hedges as they are now.
+import ../rules/gardener { Advice, Step, advise }
+import ../rules/island { Islander }
+import ./game
+
+// This is worked out at the first press, so that an island opens no slower.
+pub var current: Advice? = none
+
+var answers_given = 0
+
+// The second answer names someone.
+pub live viewer: Islander? = if @answers_given >= 2 { @current?.step?.plot.viewer } else { none }
+
+pub live can_ask = @current is none or (@current?.step is not none and @answers_given < 2)
+
+pub fn ask() {
+  puzzle = game.puzzle else return
+  if not @can_ask { return }
+  if @current is none { @current = advise(puzzle, game.garden) }
+  @answers_given += 1
+}
+
+pub fn forget() {
+  @current = none
+  @answers_given = 0
+}

@@ -1,0 +1,41 @@
+// The button that asks the gardener, and the answers so far.
+import icons { Icon }
+
+import ../rules/cast { name_of }
+import ../rules/words { describe_changes }
+import ../state/advice
+import ../state/game
+
+pub view Gardener() {
+  // This takes the focus if its button goes. A held Enter would press a button again and again.
+  <div
+    id="gardener"
+    role="group"
+    aria-label="The gardener"
+    tabindex="-1"
+    on.keydown={if event.repeat and event.key == "Enter" { event.prevent_default() }}
+  >
+    if not game.is_won_in_par { <AskButton/> }
+    <div class="answers" aria-live="polite">
+      if advice.current is some(current) { <p class="answer">{describe_changes(current)}</p> }
+      if advice.viewer is some(who) {
+        <p class="answer" id="gardener-viewer">"Look at what {name_of(who)} can see."</p>
+      }
+    </div>
+  </div>
+}
+
+view AskButton() {
+  fn ask() {
+    advice.ask()
+
+    // On a phone, the map and the answers are brought into view together.
+    if advice.viewer is not none { Window.scroll_into_view("map") }
+    Window.scroll_into_view("gardener")
+  }
+
+  // It isn't `disabled`, which would drop the keyboard's focus.
+  <button id="ask" aria-disabled={not advice.can_ask} on.click={ask()}>
+    <Icon name={icons.shovel}/>"Ask the gardener"
+  </button>
+}
