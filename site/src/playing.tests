@@ -51,6 +51,14 @@ pub fn ask(tab: BrowserTab, times: Int = 1) {
 
 pub fn answers(tab: BrowserTab) -> List<Text> { tab.texts(css("[aria-live=polite] .answer")) }
 
+// Takes all three answers and does the step. Returns the third answer.
+pub fn follow_gardener(tab: BrowserTab) -> Text {
+  ask(tab, times: 3)
+  step = answers(tab)[2]
+  tab.click("Do it")
+  step
+}
+
 pub fn let_days_pass(tab: BrowserTab) {
   tab.click("Let the days pass")
   wait(7s)

@@ -2,9 +2,9 @@
 import ./beliefs { Clue }
 import ./cast { name_of }
 import ./forecast { Forecast, can_deduce }
-import ./gardener { Advice }
+import ./gardener { Advice, Step }
 import ./island { Island, Islander, Population, World, eye_color }
-import ./puzzle { Miss }
+import ./puzzle { Miss, Puzzle }
 
 const giving_up = "I’ll never know my color."
 
@@ -20,6 +20,24 @@ pub fn describe_changes(advice: Advice) -> Text {
     (to_cut, 0) => "{to_cut} to cut."
     (0, to_plant) => "{to_plant} to plant."
     (to_cut, to_plant) => "{to_cut} to cut and {to_plant} to plant."
+  }
+}
+
+pub fn describe_step(puzzle: Puzzle, step: Step) -> Text {
+  (viewer, hidden) = (name_of(step.plot.viewer), name_of(step.plot.hidden))
+  cut = "Cut the hedge that hides {hidden} from {viewer}."
+  match step.change {
+    :plant => "Hide {hidden} from {viewer}."
+    :cut => cut
+    :cut_hopeless(silenced) => {
+      rumor = if puzzle.worlds.size > 1 {
+        " in rumor {puzzle.rumor_number(silenced.world)}"
+      } else {
+        ""
+      }
+
+      "{cut} With it, {name_of(silenced.who)} can never ring{rumor}."
+    }
   }
 }
 

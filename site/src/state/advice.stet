@@ -8,16 +8,21 @@ pub var current: Advice? = none
 
 var answers_given = 0
 
-// The second answer names someone.
+// The second answer names someone, and the third gives the step.
 pub live viewer: Islander? = if @answers_given >= 2 { @current?.step?.plot.viewer } else { none }
+pub live step: Step? = if @answers_given >= 3 { @current?.step } else { none }
 
-pub live can_ask = @current is none or (@current?.step is not none and @answers_given < 2)
+pub live can_ask = @current is none or (@current?.step is not none and @answers_given < 3)
 
 pub fn ask() {
   puzzle = game.puzzle else return
   if not @can_ask { return }
   if @current is none { @current = advise(puzzle, game.garden) }
   @answers_given += 1
+}
+
+pub fn follow() {
+  if @step is some(it) { game.toggle(it.plot) }
 }
 
 pub fn forget() {

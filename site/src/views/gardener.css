@@ -11,4 +11,5 @@
   background: #fbe9f5;
 }
 
-.answer:last-child { font-weight: 700 }
+.answers > :last-child { font-weight: 700 }
+.step { display: grid; grid-template-columns: 1fr auto; align-items: center; gap: .5rem }

@@ -2,11 +2,12 @@
 import icons { Icon }
 
 import ../rules/cast { name_of }
-import ../rules/words { describe_changes }
+import ../rules/puzzle { Puzzle }
+import ../rules/words { describe_changes, describe_step }
 import ../state/advice
 import ../state/game
 
-pub view Gardener() {
+pub view Gardener(puzzle: Puzzle) {
   // This takes the focus if its button goes. A held Enter would press a button again and again.
   <div
     id="gardener"
@@ -20,6 +21,21 @@ pub view Gardener() {
       if advice.current is some(current) { <p class="answer">{describe_changes(current)}</p> }
       if advice.viewer is some(who) {
         <p class="answer" id="gardener-viewer">"Look at what {name_of(who)} can see."</p>
+      }
+      if advice.step is some(step) {
+        <div class="step">
+          <p class="answer" id="gardener-step">{describe_step(puzzle, step)}</p>
+          <button
+            class="primary"
+            aria-describedby="gardener-step"
+            on.click={
+              advice.follow()
+              Window.focus("ask")
+            }
+          >
+            "Do it"
+          </button>
+        </div>
       }
     </div>
   </div>

@@ -1,19 +1,87 @@
-import test_tabs { BrowserTab, css, open_tab }
+import test_tabs { BrowserTab, css, open_tab, wait }
 
-import ../playing { answers, ask, count_hedges, hold, is_hedged, let_days_pass, open_with, toggle }
+import ../playing {
+  answers, ask, count_hedges, follow_gardener, hold, is_hedged, let_days_pass, open_with, toggle,
+}
 
 with test_tabs
 
 fn marked_people(tab: BrowserTab) -> List<Text> { tab.texts(css(".islander.marked .name")) }
 
-test "each press gives one more answer, and the second marks someone" {
+fn is_marked(tab: BrowserTab, hides: Str) -> Bool {
+  tab.attribute("Hide {hides}", "aria-describedby") == "gardener-step"
+    and tab.count(css(".plot[aria-describedby]")) == 1
+    and tab.count(css(".step-mark")) == 1
+}
+
+test "each press gives one more answer, and the last two mark the map" {
   tab = open_with("4", ["Cy from Dot"])
   expect answers(tab).is_empty()
   ask(tab)
   expect answers(tab) == ["1 to plant."] and marked_people(tab).is_empty()
   ask(tab)
   expect answers(tab) == ["1 to plant.", "Look at what Cy can see."]
-  expect marked_people(tab) == ["Cy"]
+  expect marked_people(tab) == ["Cy"] and tab.count(css(".step-mark")) == 0
+  expect not tab.is_visible("Do it")
+  ask(tab)
+  tab.press_in(css("#ask"), "enter")
+  expect answers(tab) == ["1 to plant.", "Look at what Cy can see.", "Hide Dot from Cy."]
+  expect marked_people(tab) == ["Cy"] and is_marked(tab, "Dot from Cy") and tab.is_visible("Do it")
+}
+
+test "a hopeless hedge is explained, and Do it is an ordinary change" {
+  tab = open_with("1", ["Cy from Ada"])
+  ask(tab, times: 3)
+  expect answers(tab) == [
+    "1 to cut and 1 to plant.",
+    "Look at what Ada can see.",
+    "Cut the hedge that hides Cy from Ada. With it, Cy can never ring.",
+  ]
+
+  tab.click("Do it")
+  expect count_hedges(tab) == 0 and answers(tab).is_empty()
+  expect tab.stored(:local, "hedges/1") == "[]"
+  tab.click("Undo")
+  expect is_hedged(tab, "Cy from Ada") and count_hedges(tab) == 1
+
+  toggle(tab, "Cy from Ada")
+  toggle(tab, "Cy from Bo")
+  expect follow_gardener(tab) == "Cut the hedge that hides Cy from Bo."
+}
+
+test "a hopeless hedge is cut first, then any other, and planting comes last" {
+  tab = open_with("18", ["Eli from Ada", "Ada from Bo", "Fay from Cy", "Dot from Fay"])
+  ask(tab, times: 3)
+  tab.click(css(".rumors [role=tab]:nth-of-type(2)"))
+  let_days_pass(tab)
+  expect answers(tab) == [
+    "2 to cut and 2 to plant.",
+    "Look at what Fay can see.",
+    "Cut the hedge that hides Dot from Fay. With it, Dot can never ring in rumor 3.",
+  ]
+
+  tab.click("Do it")
+  expect List.filled_by(3, _ => follow_gardener(tab))
+    == ["Cut the hedge that hides Fay from Cy.", "Hide Ada from Cy.", "Hide Fay from Dot."]
+}
+
+test "among many best layouts, ties go from Ada to Fay" {
+  tab = open_with("gift-279241048326", [])
+  ask(tab, times: 3)
+  expect answers(tab) == ["5 to plant.", "Look at what Ada can see.", "Hide Bo from Ada."]
+  tab.click("Do it")
+  expect List.filled_by(4, _ => follow_gardener(tab))
+    == ["Hide Cy from Ada.", "Hide Dot from Ada.", "Hide Eli from Ada.", "Hide Ada from Fay."]
+}
+
+test "an uncharted island gets advice too" {
+  tab = open_with("stormy-7", ["Bo from Ada", "Dot from Cy"])
+  ask(tab, times: 3)
+  expect answers(tab) == [
+    "1 to cut and 3 to plant.",
+    "Look at what Ada can see.",
+    "Cut the hedge that hides Bo from Ada.",
+  ]
 }
 
 test "a part of the count that's 0 is left out" {
@@ -52,8 +120,8 @@ test "every puzzle has a gardener, even after a miss, and your own island has no
 test "any change to the hedges clears the answers, as does leaving or reloading" {
   tab = open_with("6", ["Dot from Ada", "Ada from Bo"])
   tab.click("Undo")
-  ask(tab, times: 2)
-  expect answers(tab).size == 2
+  ask(tab, times: 3)
+  expect answers(tab).size == 3
   match each(0..7) {
     0 => toggle(tab, "Bo from Ada")
     1 => toggle(tab, "Dot from Ada")
@@ -68,7 +136,7 @@ test "any change to the hedges clears the answers, as does leaving or reloading"
     }
   }
 
-  expect answers(tab).is_empty() and tab.count(css(".marked")) == 0
+  expect answers(tab).is_empty() and tab.count(css(".ring")) == 0
   ask(tab)
   expect answers(tab).size == 1
 }
@@ -88,7 +156,7 @@ test "the days, a rumor, beliefs and a tap on rocks leave the answers alone" {
 test "asking isn't a change" {
   tab = open_with("1", [])
   tab.click("Never")
-  ask(tab, times: 2)
+  ask(tab, times: 3)
   expect tab.is_disabled("Undo") and tab.is_visible("Not quite")
   expect tab.stored(:local, "hedges/1") is none
 }
@@ -101,4 +169,36 @@ test "a held key asks once" {
   tab.click("Never")
   tab.click("All islands")
   expect tab.texts(css(".score")) == ["1 of 20 solved, 1 star"]
+}
+
+test "the keyboard can do it all, and a key that's held on Do it asks nothing more" {
+  tab = open_with("6", [])
+  key = each("enter", "space")
+  tab.focus("Ask the gardener")
+  for _ in 0..3 { tab.press(key) }
+  tab.press("tab")
+  expect tab.is_focused("Do it")
+  hold(tab, "Do it", key, repeats: 3)
+  expect count_hedges(tab) == 1 and answers(tab).is_empty() and tab.is_focused(css("#ask"))
+}
+
+test "on a phone, the answers and their marks are in view together" {
+  set_time_limit(120s)
+  tab = open_with("18", ["Dot from Fay"])
+  height = each(660, 800)
+  tab.resize(390, height)
+
+  // The player has scrolled down, and the map is out of sight.
+  tab.scroll_by(css(".goal h2"), 0.0, 400.0)
+  wait(1s)
+  for (presses, marks) in [(2, ".marked .edge"), (1, ".ring")] {
+    ask(tab, times: presses)
+    wait(1s)
+    for box in tab.bounding_boxes(css(".answers, {marks}")) {
+      expect 0.0 <= box.y and box.y + box.height <= F64(height)
+    }
+  }
+
+  expect not tab.overflows_horizontally(css("html"))
+  expect tab.bounding_box(css(".step-mark")).overlaps(tab.bounding_box("Hide Dot from Fay"))
 }

@@ -53,7 +53,7 @@ view Controls() {
       if game.puzzle is some(puzzle) { <small>"Par {puzzle.par()}"</small> }
     </p>
     <PlayButton/>
-    if game.puzzle is not none { <Gardener/> }
+    if game.puzzle is some(puzzle) { <Gardener puzzle={puzzle}/> }
   </div>
 }
 

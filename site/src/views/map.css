@@ -25,6 +25,8 @@ svg {
 
 .ring { fill: none; stroke: var(--advice); stroke-width: 7; pointer-events: none }
 .ring.edge { stroke: white; stroke-width: 13 }
+/* The ring covers the spotlight's outline, so it shows the focus itself. */
+.marked:focus-visible .edge { stroke-width: 24 }
 
 .trail {
   fill: none;

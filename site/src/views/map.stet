@@ -2,7 +2,7 @@
 // things. Each thing on it only hears the keyboard and screen readers.
 import ../rules/cast { name_of, person }
 import ../rules/island { Islander, Plot, all_plots, eye_color }
-import ../rules/layout { figure_reach, map_size, speech_offset, spot }
+import ../rules/layout { figure_reach, map_size, on_plot, speech_offset, spot }
 import ../state/advice
 import ../state/days
 import ../state/drawing
@@ -32,6 +32,12 @@ pub view IslandMap() {
     for plot in all_plots(game.population) key (plot.viewer, plot.hidden) {
       <PlotControl plot={plot}/>
     }
+    // It's drawn here, so that no hedge covers it, and it covers nobody's name.
+    if advice.step is some(step) {
+      <g class="step-mark" transform="translate({on_plot(game.population, step.plot, 0.0).svg()})">
+        <Ring radius={36.0}/>
+      </g>
+    }
     for who in 0..game.population { <Resident who={who}/> }
     <polyline class="trail" points={drawing.trail.map(point => point.svg()).join(" ")}/>
   </svg>
@@ -47,6 +53,7 @@ view PlotControl(plot: Plot) {
     tabindex="0"
     aria-label="Hide {name_of(plot.hidden)} from {name_of(plot.viewer)}"
     aria-checked={@growth is :hedge | :old_hedge}
+    aria-describedby={if advice.step?.plot == plot { "gardener-step" }}
     aria-disabled={@growth is :rocks | :old_hedge}
     on.click={if event.click_count == 0 { game.toggle(plot) }}
     on.keydown.enter={if not event.repeat { game.toggle(plot) }}
