@@ -16,6 +16,7 @@
   --right: #1f7a45;
   --wrong: #bf3b26;
   --advice: #b81d86;
+  --sprout: #7fd37a;
   --night: #3b3f7a;
   --sunset: 900ms;
 

@@ -6,6 +6,7 @@ import ./level { Level }
 pub table Award | label: Str {
   unsolved      | "not solved"
   solved        | "solved"
+  sprout        | "solved in par, with the gardener’s help"
   star          | "solved in par"
 }
 
@@ -27,10 +28,24 @@ pub fn Record.add(edit self, title: Str, hedges: Int) {
   @fewest[title] = min(hedges, @fewest.get(title) else hedges)
 }
 
-pub fn Record.award(self, level: Level) -> Award {
-  claim (result == :unsolved) == not @fewest.has(level.title)
-  claim (result == :star) == (@fewest.get(level.title) is some(best) and best <= level.par())
+pub fn Record.has_par(self, level: Level) -> Bool {
+  @fewest.get(level.title) is some(fewest) and fewest <= level.par()
+}
 
-  fewest = @fewest.get(level.title) else return :unsolved
-  if fewest <= level.par() { :star } else { :solved }
+// Wins that came after the gardener's help have a record of their own, which has no say in stars.
+pub fn award(level: Level, unaided: Record, helped: Record) -> Award {
+  spec title = level.title
+  spec par = level.par()
+  claim (result == :unsolved) == not (unaided.fewest.has(title) or helped.fewest.has(title))
+  claim (result == :star) == (unaided.fewest.get(title) is some(best) and best <= par)
+  claim (result == :sprout)
+    == (result != :star and helped.fewest.get(title) is some(best) and best <= par)
+
+  if unaided.has_par(level) { return :star }
+  if helped.has_par(level) { return :sprout }
+  if unaided.fewest.has(level.title) or helped.fewest.has(level.title) {
+    :solved
+  } else {
+    :unsolved
+  }
 }

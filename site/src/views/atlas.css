@@ -38,7 +38,8 @@ h3 { margin: 0 0 .35rem; font-size: 1.1rem }
 .tile:hover { border-color: var(--night) }
 .tile[aria-current] { border-color: var(--night); box-shadow: 0 0 0 1px var(--night) }
 
-.solved { background: #e2f4d9 }
+.solved, .sprout { background: #e2f4d9 }
+.sprout :global(svg) { fill: var(--sprout); color: var(--right) }
 .star { background: #fff3cf }
 .star :global(svg) { fill: var(--gold); color: #8a6206 }
 .open-sea { background: #e3f3fb }

@@ -73,8 +73,11 @@ view LevelTile(number: LevelNumber, on.go) {
   >
     <strong>
       "{number}"
-      if @award != :unsolved {
-        <Icon name={if @award == :star { icons.star } else { icons.check }}/>
+      match @award {
+        :unsolved => {}
+        :solved => <Icon name={icons.check}/>
+        :sprout => <Icon name={icons.sprout}/>
+        :star => <Icon name={icons.star}/>
       }
     </strong>
     {@title}

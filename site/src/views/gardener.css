@@ -1,5 +1,6 @@
 #gardener { width: 100%; outline: none; scroll-margin-bottom: .5rem }
 #ask { width: 100%; margin-top: .5rem }
+#ask strong { color: var(--wrong) }
 
 .answers { display: grid; gap: .2rem; line-height: 1.3 }
 

@@ -50,8 +50,10 @@ view AskButton() {
     Window.scroll_into_view("gardener")
   }
 
-  // It isn't `disabled`, which would drop the keyboard's focus.
-  <button id="ask" aria-disabled={not advice.can_ask} on.click={ask()}>
+  // It isn't `disabled`, which would drop the keyboard's focus. The warning is read out as it
+  // appears.
+  <button id="ask" aria-disabled={not advice.can_ask} aria-live="polite" on.click={ask()}>
     <Icon name={icons.shovel}/>"Ask the gardener"
+    if advice.is_star_at_stake { " " <strong>"(costs the star)"</strong> }
   </button>
 }

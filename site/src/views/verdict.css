@@ -7,3 +7,4 @@
 
 h3 { display: flex; align-items: center; justify-content: space-between }
 h3 :global(svg) { fill: var(--gold); color: #8a6206 }
+.helped h3 :global(svg) { fill: var(--sprout); color: var(--right) }

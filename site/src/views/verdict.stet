@@ -7,6 +7,7 @@ import ../rules/voyage { Weather }
 import ../rules/words { describe_miss }
 import ../state/game
 import ../state/mind
+import ../state/saved
 import ../state/travel
 
 pub view Verdict(puzzle: Puzzle) {
@@ -29,14 +30,25 @@ view Missed(puzzle: Puzzle, miss: Miss) {
 }
 
 view Solved(puzzle: Puzzle) {
-  <div class="verdict solved">
+  live is_helped = saved.is_helped(travel.here)
+  live par = puzzle.par().with_noun("hedge", "hedges")
+
+  <div class="verdict solved" class.helped={@is_helped}>
     <h3>
-      "Right on schedule!" if game.is_won_in_par { <Icon name={icons.star}/> }
+      "Right on schedule!"
+      if game.is_won_in_par {
+        <Icon name={if @is_helped { icons.sprout } else { icons.star }}/>
+      }
     </h3>
     if not game.is_won_in_par {
-      <p>"For a star, do it with {puzzle.par().with_noun("hedge", "hedges")}."</p>
-    } else if travel.here.as_level() is some(level) and not level.lesson.is_empty() {
-      <p>{level.lesson}</p>
+      <p>
+        if @is_helped { "Par is {@par}." } else { "For a star, do it with {@par}." }
+      </p>
+    } else {
+      if @is_helped { <p>"In par, with the gardener’s help."</p> }
+      if travel.here.as_level() is some(level) and not level.lesson.is_empty() {
+        <p>{level.lesson}</p>
+      }
     }
     if travel.neighbor(1) is some(next) {
       <a class="button primary" href={travel.link_to(next)}>
