@@ -12,7 +12,7 @@ import ./bell { HasRung, Ringing, Wanted }
 import ./figure { Figure }
 import ./hedge { PlotArt }
 import ./scenery { Scenery }
-import ./sight { SightLines }
+import ./sight { Arrowheads, SightLines }
 
 pub view IslandMap() {
   <svg
@@ -39,6 +39,7 @@ pub view IslandMap() {
       </g>
     }
     for who in 0..game.population { <Resident who={who}/> }
+    <Arrowheads island={drawing.preview.island()}/>
     <polyline class="trail" points={drawing.trail.map(point => point.svg()).join(" ")}/>
   </svg>
 }

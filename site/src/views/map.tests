@@ -96,6 +96,23 @@ test "a line of sight runs from the viewer to whom they see" {
   expect path.starts_with("M-158.5 130.0L154.5 130.0")
 }
 
+test "each blocked line of sight has an arrowhead at whoever is hidden, whether by hedge or yew" {
+  tab = open_tab("/")
+  expect tab.count(css(".arrowhead")) == 0
+  toggle(tab, "Bo from Cy")
+
+  // Its tip is just short of Bo, and its corners are back toward Cy.
+  expect tab.attribute(css(".arrowhead"), "d")
+    == "M154.5 130.0L127.1 142.2L135.5 130.0L127.1 117.8z"
+
+  tab.visit("/?island=7")
+  toggle(tab, "Cy from Ada")
+  expect tab.count(css(".arrowhead")) == 3
+  for line in ["Ada to Cy", "Cy to Dot", "Dot to Eli"] {
+    expect tab.count(css("[data-head='{line}']")) == 1
+  }
+}
+
 test "a tap on Dot's hair opens her beliefs, and plants nothing" {
   tab = open_tab("/?island=18")
   draw(tab, [Point { x: 35.0, y: 197.0 }])

@@ -27,6 +27,13 @@ fn shadow(population: Population, plot: Plot) -> Text {
   "M{tail.toward(heading(population, plot), 40.0).svg()}L{tip.svg()}"
 }
 
+// The head of that line. It's a shape of its own, or it would be dotted too.
+fn arrowhead(population: Population, plot: Plot) -> Text {
+  (tip, ahead) = (ends(population, plot).1, heading(population, plot))
+  (left, right) = (tip.toward(ahead - 0.42, -30.0), tip.toward(ahead + 0.42, -30.0))
+  "M{tip.svg()}L{left.svg()}L{tip.toward(ahead, -19.0).svg()}L{right.svg()}z"
+}
+
 // The line that crosses `aim` stands out, and so do all those of `viewer`.
 pub view SightLines(island: Island, aim: Plot?, viewer: Islander?) {
   <g aria-hidden="true" class.has-viewer={viewer is not none}>
@@ -37,6 +44,19 @@ pub view SightLines(island: Island, aim: Plot?, viewer: Islander?) {
         class.lit={aim == plot or viewer == plot.viewer}
         d={if is_open { arrow(island.population, plot) } else { shadow(island.population, plot) }}
         data-line="{name_of(plot.viewer)} to {name_of(plot.hidden)}"
+      />
+    }
+  </g>
+}
+
+// These are drawn on top, since the hidden islander's own hedge or rocks are in the same place.
+pub view Arrowheads(island: Island) {
+  <g aria-hidden="true">
+    for plot in island.hedges key (plot.viewer, plot.hidden) {
+      <path
+        class="arrowhead"
+        d={arrowhead(island.population, plot)}
+        data-head="{name_of(plot.viewer)} to {name_of(plot.hidden)}"
       />
     }
   </g>
