@@ -6,6 +6,7 @@ import ../rules/puzzle { Puzzle }
 import ../rules/words { describe_changes, describe_step }
 import ../state/advice
 import ../state/game
+import ../state/mind
 
 pub view Gardener(puzzle: Puzzle) {
   // This takes the focus if its button goes. A held Enter would press a button again and again.
@@ -44,6 +45,9 @@ pub view Gardener(puzzle: Puzzle) {
 view AskButton() {
   fn ask() {
     advice.ask()
+
+    // At this width notebook.css lays the beliefs over the answers.
+    if Window.matches_media("(width < 1180px)") { mind.close() }
 
     // On a phone, the map and the answers are brought into view together.
     if advice.viewer is not none { Window.scroll_into_view("map") }

@@ -202,3 +202,15 @@ test "on a phone, the answers and their marks are in view together" {
   expect not tab.overflows_horizontally(css("html"))
   expect tab.bounding_box(css(".step-mark")).overlaps(tab.bounding_box("Hide Dot from Fay"))
 }
+
+test "asking closes an islander's beliefs just where they would cover the answer" {
+  tab = open_with("18", [])
+  width = each(390, 1179, 1180)
+  tab.resize(width, 800)
+  tab.press_in("Ada, blue eyes", "enter")
+  is_covered = tab.bounding_box(css(".notebook")).overlaps(tab.bounding_box(css("#ask")))
+  expect is_covered == (width < 1180)
+  tab.press_in(css("#ask"), "enter")
+  expect tab.is_visible("What Ada believes") == not is_covered
+  expect answers(tab).size == 1 and tab.is_focused(css("#ask"))
+}
