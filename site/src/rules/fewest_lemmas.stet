@@ -165,3 +165,25 @@ proof fn a_hedge_hides_one(island: Island, plots: [Plot], hidden: Group) {
     a_hedge_hides_one(island, plots[1..], hidden)
   }
 }
+
+pub proof fn best_is_a_win_in_par(puzzle: Puzzle, layout: Garden, attempt: Forecast) {
+  require layout.ground == puzzle.answer.ground and is_island_of(attempt.island, layout)
+  claim is_best(puzzle, layout)
+    == (layout.planted.size == puzzle.answer.planted.size
+      and every world in puzzle.worlds { attempt.bells[world] == puzzle.wanted.bells[world] })
+
+  law_decides(puzzle, attempt)
+}
+
+pub proof fn same_hedges_are_as_good(puzzle: Puzzle, best: Garden, other: Garden, island: Island) {
+  require is_best(puzzle, best) and has_same_hedges(other, best)
+  require other.ground == puzzle.answer.ground and is_island_of(island, other)
+  claim is_best(puzzle, other)
+
+  prove is_permutation(best.planted, other.planted)
+  prove every winner: Island {
+    if is_island_of(winner, best) and wins(puzzle, winner) { wins(puzzle, island) }
+  } by {
+    order_is_ignored(puzzle, winner, island)
+  }
+}

@@ -1,9 +1,12 @@
 // What the gardener advises, given the hedges that a player has planted.
-import ./fewest { best_layouts, is_best }
+import ./fewest { best_layouts, has_same_hedges, is_best, is_island_of }
+import ./forecast { Forecast }
 import ./garden { Garden }
-import ./island { Island, Plot, all_plots }
+import ./island { Island, Plot }
 import ./puzzle { Puzzle }
-import ./silence { Silenced, first_silenced }
+import ./silence { Silenced, first_silenced, silences }
+
+part gardener_lemmas
 
 // A hedge is hopeless if, alone with the yews, it silences someone who should ring.
 pub type Change = cut_hopeless(Silenced) | cut | plant
@@ -13,8 +16,60 @@ pub data Step { plot: Plot, change: Change }
 // A best layout has no next step.
 pub data Advice { to_cut: Int, to_plant: Int, step: Step? }
 
+spec fn cuts(from: Garden, to: Garden) -> Int {
+  from.planted.count(plot => not to.planted.has(plot))
+}
+
+spec fn changes(from: Garden, to: Garden) -> Int { cuts(from, to) + cuts(to, from) }
+
+// `goal` is a best layout, and no other takes fewer changes to reach.
+spec fn is_nearest(puzzle: Puzzle, garden: Garden, goal: Garden) -> Bool {
+  is_best(puzzle, goal) and every rival: Garden {
+    if is_best(puzzle, rival) { changes(garden, goal) <= changes(garden, rival) }
+  }
+}
+
+// The counts are those of a nearest best layout, and the step is one of the changes that one needs.
+spec fn is_good(advice: Advice, puzzle: Puzzle, garden: Garden) -> Bool {
+  is_counted = any goal: Garden {
+    is_nearest(puzzle, garden, goal)
+      and advice.to_cut == cuts(garden, goal)
+      and advice.to_plant == cuts(goal, garden)
+  }
+
+  is_counted and match advice.step {
+    none => advice.to_cut + advice.to_plant == 0
+    some(step) => any goal: Garden {
+      is_nearest(puzzle, garden, goal)
+        and goal.planted.has(step.plot) != garden.planted.has(step.plot)
+    }
+  }
+}
+
+// With this hedge, they never ring, whatever else is planted.
+spec fn is_hopeless(puzzle: Puzzle, plot: Plot, it: Silenced) -> Bool {
+  every layout: Garden {
+    every island: Island {
+      if layout.ground == puzzle.answer.ground
+          and layout.planted.has(plot)
+          and is_island_of(island, layout) {
+        silences(puzzle, island, it.world, it.who)
+      }
+    }
+  }
+}
+
+spec fn is_truthful(step: Step, puzzle: Puzzle, garden: Garden) -> Bool {
+  (step.change == :plant) == not garden.planted.has(step.plot)
+    and if step.change is :cut_hopeless(it) { is_hopeless(puzzle, step.plot, it) }
+}
+
 pub fn advise(puzzle: Puzzle, garden: Garden) -> Advice {
   require garden.ground == puzzle.answer.ground
+  claim is_good(result, puzzle, garden)
+  claim if result.step is some(step) {
+    garden.ground.is_open(step.plot) and is_truthful(step, puzzle, garden)
+  }
 
   // Best layouts are all of one size, so those that need the fewest cuts need the fewest changes.
   best = best_layouts(puzzle)
@@ -23,11 +78,35 @@ pub fn advise(puzzle: Puzzle, garden: Garden) -> Advice {
   to_cut = count_extra(garden, goal)
   nearest = best.filter(layout => count_extra(garden, layout) == to_cut)
 
-  steps = all_plots(garden.ground.population)
+  prove every layout in nearest { is_nearest(puzzle, garden, layout) } by {
+    fewest_cuts_is_nearest(puzzle, garden, best, layout)
+  }
+
+  prove nearest.has(goal) and is_nearest(puzzle, garden, goal)
+  proof no_changes_is_same(garden, goal)
+
+  Advice { to_cut, to_plant: count_extra(goal, garden), step: next_step(puzzle, garden, nearest) }
+}
+
+// Picks among the changes that any of the `nearest` layouts needs.
+fn next_step(puzzle: Puzzle, garden: Garden, nearest: [Garden]) -> Step? {
+  proved require every layout in nearest { layout.ground == garden.ground }
+  claim if result is none {
+    every layout in nearest { has_same_hedges(garden, layout) }
+  }
+
+  claim if result is some(step) {
+    garden.ground.is_open(step.plot)
+      and is_truthful(step, puzzle, garden)
+      and any layout in nearest {
+        layout.planted.has(step.plot) != garden.planted.has(step.plot)
+      }
+  }
+
+  plots = garden.ground.open_plots()
     .filter(plot => nearest.any(layout => layout.planted.has(plot) != garden.planted.has(plot)))
-    .map(plot => Step { plot, change: change_at(puzzle, garden, plot) })
-  step = steps.min_by(it => (rank(it.change), it.plot.viewer, it.plot.hidden))
-  Advice { to_cut, to_plant: count_extra(goal, garden), step }
+  plot = try plots.min_by(it => (rank(step_at(puzzle, garden, it).change), it.viewer, it.hidden))
+  step_at(puzzle, garden, plot)
 }
 
 table rank(change: Change) -> Int {
@@ -38,11 +117,90 @@ table rank(change: Change) -> Int {
 
 // The hedges that `garden` has, and `other` doesn't.
 fn count_extra(garden: Garden, other: Garden) -> Int {
+  claim result == cuts(garden, other)
+
   garden.planted.count(plot => not other.planted.has(plot))
 }
 
-fn change_at(puzzle: Puzzle, garden: Garden, plot: Plot) -> Change {
-  if not garden.planted.has(plot) { return :plant }
+fn step_at(puzzle: Puzzle, garden: Garden, plot: Plot) -> Step {
+  claim result.plot == plot and is_truthful(result, puzzle, garden)
+
+  if not garden.planted.has(plot) { return Step { plot, change: :plant } }
   alone = Garden(puzzle.answer.ground, [plot]).island()
-  if first_silenced(puzzle, alone) is some(silenced) { :cut_hopeless(silenced) } else { :cut }
+  silenced = first_silenced(puzzle, alone) else return Step { plot, change: :cut }
+  Step { plot, change: :cut_hopeless(silenced) }
+}
+
+// Each step takes one off the count, so the first answer says how many steps there will be.
+pub proof fn each_step_counts_down(
+  puzzle: Puzzle,
+  before: Garden,
+  first: Advice,
+  after: Garden,
+  next: Advice,
+) {
+  require is_good(first, puzzle, before) and is_good(next, puzzle, after)
+  require first.step is some(step) and differ_just_at(before, after, step.plot)
+  claim next.to_cut + next.to_plant == first.to_cut + first.to_plant - 1
+
+  if first.step is some(step) {
+    prove every goal: Garden {
+      changes(after, goal)
+        == changes(before, goal)
+          + if goal.planted.has(step.plot) == before.planted.has(step.plot) { 1 } else { -1 }
+    } by {
+      one_change(before, after, step.plot, goal)
+    }
+  }
+}
+
+spec fn differ_just_at(a: Garden, b: Garden, plot: Plot) -> Bool {
+  every other: Plot {
+    (a.planted.has(other) != b.planted.has(other)) == (other == plot)
+  }
+}
+
+// The count is 0, and the steps end, just when the bells would be right with par hedges.
+pub proof fn steps_end_at_a_win(puzzle: Puzzle, garden: Garden, advice: Advice, attempt: Forecast) {
+  require garden.ground == puzzle.answer.ground and is_island_of(attempt.island, garden)
+  require is_good(advice, puzzle, garden)
+  claim (advice.step is none) == (advice.to_cut + advice.to_plant == 0)
+  claim (advice.step is none)
+    == (garden.planted.size == puzzle.answer.planted.size
+      and every world in puzzle.worlds { attempt.bells[world] == puzzle.wanted.bells[world] })
+
+  fewest.best_is_a_win_in_par(puzzle, garden, attempt)
+  prove every goal: Garden {
+    (changes(garden, goal) == 0) == has_same_hedges(garden, goal)
+  } by {
+    no_changes_is_same(garden, goal)
+  }
+
+  prove every goal: Garden {
+    if is_best(puzzle, goal) and has_same_hedges(garden, goal) { is_best(puzzle, garden) }
+  } by {
+    fewest.same_hedges_are_as_good(puzzle, goal, garden, attempt.island)
+  }
+
+  prove changes(garden, garden) == 0
+}
+
+// What the gardener says of a hopeless hedge is true of the bells that the player will hear.
+pub proof fn hopeless_means_never(
+  puzzle: Puzzle,
+  plot: Plot,
+  it: Silenced,
+  layout: Garden,
+  attempt: Forecast,
+) {
+  require is_hopeless(puzzle, plot, it)
+  require layout.ground == puzzle.answer.ground
+    and layout.planted.has(plot)
+    and is_island_of(attempt.island, layout)
+  claim puzzle.worlds.has(it.world) and puzzle.wanted.bells[it.world][it.who] is not none
+  claim attempt.bells[it.world][it.who] is none
+
+  prove silences(puzzle, attempt.island, it.world, it.who)
+
+  forecast.bells_follow_chain_law(attempt, it.world, it.who)
 }

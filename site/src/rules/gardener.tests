@@ -4,9 +4,8 @@ import ./almanac { levels }
 import ./chain_law { schedule_by_law }
 import ./every_layout { every_best_layout }
 import ./fewest { with_fewest_hedges }
-import ./forecast { Forecast }
 import ./garden { Ground }
-import ./island { World }
+import ./island { World, all_plots }
 import ./place { Place }
 
 fn toggled(planted: [Plot], plot: Plot) -> List<Plot> {
