@@ -97,8 +97,6 @@ proof fn winner_gives_same_puzzle(puzzle: Puzzle, other: Puzzle) {
   require other.worlds == puzzle.worlds and is_winner(puzzle, other.answer)
   claim is_same(other, puzzle)
 
-  prove wins(puzzle, other.wanted.island)
-
   law_decides(puzzle, other.wanted)
 }
 
@@ -106,7 +104,6 @@ proof fn answer_is_best(puzzle: Puzzle) {
   claim is_best(puzzle, puzzle.answer)
 
   law_decides(puzzle, puzzle.wanted)
-  prove is_island_of(puzzle.wanted.island, puzzle.answer)
 }
 
 spec fn is_left_to_hide(puzzle: Puzzle, island: Island, who: Islander) -> Bool {
@@ -155,10 +152,13 @@ proof fn a_hedge_hides_one(island: Island, plots: [Plot], hidden: Group) {
   claim count_hedged(island, plots) >= headcount(hidden)
 
   if plots.is_empty() {
+    // With no hedges, nobody is hidden.
     group.only_zero_is_empty(hidden)
   } else if island.hedges.has(plots[0]) {
     first = plots[0].hidden
     others = group.group_where(who => is_in(who, hidden) and who != first)
+
+    // The first hedge accounts for one of them at most.
     group.one_more(others, hidden, first)
     a_hedge_hides_one(island, plots[1..], others)
   } else {

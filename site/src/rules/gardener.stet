@@ -82,9 +82,6 @@ pub fn advise(puzzle: Puzzle, garden: Garden) -> Advice {
     fewest_cuts_is_nearest(puzzle, garden, best, layout)
   }
 
-  prove nearest.has(goal) and is_nearest(puzzle, garden, goal)
-  proof no_changes_is_same(garden, goal)
-
   Advice { to_cut, to_plant: count_extra(goal, garden), step: next_step(puzzle, garden, nearest) }
 }
 
@@ -172,8 +169,6 @@ pub proof fn steps_end_at_a_win(puzzle: Puzzle, garden: Garden, advice: Advice, 
   fewest.best_is_a_win_in_par(puzzle, garden, attempt)
   prove every goal: Garden {
     (changes(garden, goal) == 0) == has_same_hedges(garden, goal)
-  } by {
-    no_changes_is_same(garden, goal)
   }
 
   prove every goal: Garden {
@@ -181,8 +176,6 @@ pub proof fn steps_end_at_a_win(puzzle: Puzzle, garden: Garden, advice: Advice, 
   } by {
     fewest.same_hedges_are_as_good(puzzle, goal, garden, attempt.island)
   }
-
-  prove changes(garden, garden) == 0
 }
 
 // What the gardener says of a hopeless hedge is true of the bells that the player will hear.
@@ -199,8 +192,6 @@ pub proof fn hopeless_means_never(
     and is_island_of(attempt.island, layout)
   claim puzzle.worlds.has(it.world) and puzzle.wanted.bells[it.world][it.who] is not none
   claim attempt.bells[it.world][it.who] is none
-
-  prove silences(puzzle, attempt.island, it.world, it.who)
 
   forecast.bells_follow_chain_law(attempt, it.world, it.who)
 }

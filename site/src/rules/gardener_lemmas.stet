@@ -1,11 +1,6 @@
 // The counting by which the gardener's advice is proved.
 part of gardener
 
-proof fn no_changes_is_same(a: Garden, b: Garden) {
-  claim cuts(a, b) >= 0 and cuts(b, a) >= 0
-  claim (changes(a, b) == 0) == has_same_hedges(a, b)
-}
-
 // What isn't cut is what the two have in common.
 proof fn cuts_balance(a: Garden, b: Garden) {
   claim a.planted.size - cuts(a, b) == b.planted.size - cuts(b, a)
@@ -14,13 +9,6 @@ proof fn cuts_balance(a: Garden, b: Garden) {
     a.planted.filter(plot => b.planted.has(plot)),
     b.planted.filter(plot => a.planted.has(plot)),
   )
-}
-
-proof fn order_is_ignored(garden: Garden, a: Garden, b: Garden) {
-  require has_same_hedges(a, b)
-  claim cuts(garden, a) == cuts(garden, b)
-
-  count_same(garden.planted, plot => not a.planted.has(plot), plot => not b.planted.has(plot))
 }
 
 proof fn fewest_cuts_is_nearest(puzzle: Puzzle, garden: Garden, best: [Garden], goal: Garden) {
@@ -41,7 +29,7 @@ proof fn fewest_cuts_is_nearest(puzzle: Puzzle, garden: Garden, best: [Garden], 
       }
     }
   } by {
-    order_is_ignored(garden, layout, rival)
+    // The two are of one size, so the one with fewer cuts has fewer plantings too.
     cuts_balance(garden, goal)
     cuts_balance(garden, rival)
   }
@@ -53,6 +41,7 @@ proof fn one_change(before: Garden, after: Garden, plot: Plot, goal: Garden) {
     == changes(before, goal)
       + if goal.planted.has(plot) == before.planted.has(plot) { 1 } else { -1 }
 
+  // A cut is a planting in reverse.
   if after.planted.has(plot) {
     one_more(before, after, plot, goal)
   } else {
@@ -65,8 +54,8 @@ proof fn one_more(fewer: Garden, more: Garden, plot: Plot, goal: Garden) {
   claim changes(more, goal) == changes(fewer, goal) + if goal.planted.has(plot) { -1 } else { 1 }
 
   prove is_permutation(more.planted, fewer.planted + [plot])
-  prove cuts(more, goal) == cuts(fewer, goal) + Int(not goal.planted.has(plot))
 
+  // The plantings follow from the cuts and the sizes.
   cuts_balance(fewer, goal)
   cuts_balance(more, goal)
 }
