@@ -24,7 +24,7 @@ The browser keeps your stars and sprouts for the twenty puzzles, which puzzles t
 - A puzzle opens on day 1, with nothing to undo, and wins nothing until the days pass.
 - Saving one puzzle's hedges never disturbs another's.
 
-If two tabs save your stars, your own island or one puzzle's hedges within a few milliseconds, one of the changes may be lost. If the browser won't save, the page says so. A tab that the browser duplicates or restores counts as the one that it came from.
+If two tabs save your stars, your sprouts, your own island or one puzzle's hedges within a few milliseconds, one of the changes may be lost. If the browser won't save, the page says so. A tab that the browser duplicates or restores counts as the one that it came from.
 
 Undo takes back any change to the hedges, or on your own island to the people and their eyes. It forgets its steps when you leave the island, or another tab changes it.
 
@@ -41,6 +41,8 @@ Each press gives one more answer:
 The answers stay until the hedges change, or you leave or reload. Asking isn't a change.
 
 **The third answer costs the star,** and its button says so. The puzzle is then *helped*, for good and in every tab. A helped win in par shows a sprout, which counts as solved but not as a star, and a helped win over par is offered no star. A level that already has its star keeps it, and all help there is free. Nor is there a warning on a puzzle that's already helped. Help goes by a puzzle's link, as its hedges do.
+
+If the browser won't save that a puzzle is helped, you still get the answer, and the page says so. That tab counts the help, and tries again with each question, change or win. A reload before then forgets it. On a screen so narrow that an islander's beliefs would cover the answer, asking closes them.
 
 ## The rules that it keeps
 
@@ -82,7 +84,13 @@ The answers stay until the hedges change, or you leave or reload. Asking isn't a
 - A generated puzzle's par is never 0, and no gift that a link opens can be won by planting nothing. That every other gift does open is only tested.
 - An attempt's bells are accepted exactly when they match the target in every rumor. Otherwise the miss is the first bell that differs, with the evenings when it was really wanted and heard.
 - No hedge is planted on rocks, on a yew or twice, and every hedge that's asked for on open ground is planted. Planting or cutting one leaves the others alone. A stroke plants or cuts just the plots that it picked, and one from an islander to another changes just the hedge that hides the second from the first. Which plots any other stroke picks, and who is under the pointer, are only tested.
-- Adding a win to the record makes that level's best the fewer of its old best and this win's hedges, and changes no other level. A level has a star just when its best is within par. That the page records only real wins, with the right level and count, is only tested.
+- Adding a win to the record makes that level's best the fewer of its old best and this win's hedges, and changes no other level. A level has a star just when its best win without help is within par, and a sprout just when it has no star and its best helped win is. That the page records only real wins, with the right level and count, and as helped just when they were, is only tested.
+
+**The gardener**
+- The search finds every best layout, and nothing else.
+- From any hedges, the numbers to cut and to plant are those of a best layout, and no best layout takes fewer changes.
+- The next step is on open ground, and is a cut just when there's a hedge there. Making it takes exactly one off the count. The count is 0, and there's no step, just when the hedges win every rumor with exactly par. Which of several such steps is preferred is only tested.
+- Whoever is said never to ring with a hedge should ring in that rumor, and never does, whatever else is planted. That every hopeless hedge is noticed, and that the first rumor and islander are named, is only tested, and so are the sentences themselves.
 
 **Your own island**
 - Its number reads back as the same people, eyes and hedges. The garden that's made from it has just those hedges, and its puzzle asks for the bells that it gives. Putting that number in an address, and saving it, are only tested.
@@ -92,7 +100,7 @@ The answers stay until the hedges change, or you leave or reload. Asking isn't a
 
 ## What's checked as it runs
 
-A world or an islander has to belong to the island that it's used with, and a puzzle needs at least one rumor. A call that broke one of those would panic. A link or a saved number that isn't a real island is refused. Saved hedges that can't be read leave that one puzzle bare.
+A world or an islander has to belong to the island that it's used with, the gardener's hedges have to be on the puzzle's own ground, and a puzzle needs at least one rumor. A call that broke one of those would panic. A link or a saved number that isn't a real island is refused. Saved hedges that can't be read leave that one puzzle bare.
 
 ## What's only tested
 
@@ -104,7 +112,10 @@ A world or an islander has to belong to the island that it's used with, and a pu
 - After each event of every page test, the ground and the rumor being played are the puzzle's own, and your own island is the one that's saved.
 - Two tabs that change your own island stay the same, and Undo and Redo go through every kind of change to it (own_island.tests).
 - Which hedges a puzzle opens with, as three tabs change, reload and close, agrees with a plain model (kept_hedges.tests).
-- A held Enter or Space acts once on every plot and islander of two levels (views/map.tests).
+- The gardener agrees with a plain model that tries every layout, at each step from seven starts on every level, on six generated puzzles and gifts, and on drawn puzzles (rules/gardener.tests).
+- The gardener's answers and marks, what clears them, and that they're in view together on a phone (views/gardener.tests). What's there for a screen reader hasn't been tried with a real one.
+- Rule 11, with tabs that slept through a save, with full storage, and with three tabs against a plain model (help.tests).
+- A held Enter or Space acts once on every plot and islander of two levels (views/map.tests), and on the gardener's buttons.
 - Which notes are played on each evening, in a rumor or a daydream too, and that none starts while muted (state/chimes.tests). One that's already sounding fades out. Of the Web Audio that makes a note, only that it raises no error is tested.
 - The rest of the page: the verdict, the other wording, strokes by mouse and finger, the keyboard, undo, saving, several tabs that win at once, and narrow screens. One test plays the whole game. The hints aren't tested, and nor are the lessons but the second.
 
@@ -112,7 +123,7 @@ A world or an islander has to belong to the island that it's used with, and a pu
 
 | In site/src | What it has |
 |-|-|
-| rules/ | Plain functions and their claims. Start with forecast.stet. fewest.stet finds par. chains.stet, chain_proof.stet and the lemmas' files are only for proofs. |
+| rules/ | Plain functions and their claims. Start with forecast.stet. fewest.stet finds par and the best layouts, and gardener.stet advises. chains.stet, chain_proof.stet and the lemmas' files are only for proofs. |
 | state/ | The page's vars, and what changes them. |
 | views/ | The HTML and SVG, each with its styles, and the page tests. |
 
