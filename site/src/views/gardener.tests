@@ -214,3 +214,10 @@ test "asking closes an islander's beliefs just where they would cover the answer
   expect tab.is_visible("What Ada believes") == not is_covered
   expect answers(tab).size == 1 and tab.is_focused(css("#ask"))
 }
+
+test "when a win hides the button, the focus stays where it was on the page" {
+  tab = open_with("1", ["Bo from Ada"])
+  tab.press_in("Ask the gardener", "p")
+  wait(7s)
+  expect tab.count(css("#ask")) == 0 and tab.is_focused(css("#gardener"))
+}
