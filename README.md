@@ -9,9 +9,14 @@ It's written in Stet, whose pages are experimental. It has been tried only in Ch
     stet test --thorough --scripts
     stet release                       # writes a static site to site/dist
 
+## An open question
+
+Should the gardener ever advise planting on a crossed-out plot? A cross is to be treated everywhere as rocks are, but rule 9 promises a best layout in the fewest changes, and your crosses may rule out every such layout. Today rule 9 wins in just that case: the gardener names the plot, and you have to rub out the cross before it's planted.
+
 ## How to play
 
-- **Plant** by drawing across the soil in front of someone, by tapping it, or by dragging from them to the person you want hidden. Do it again to cut. Tab works too, with Enter or Space. On a plot, an islander or the gardener's buttons, one press acts once, however long it's held. The other buttons may repeat under a held key. A blocked line of sight is dotted, and has an arrowhead at the person who's hidden.
+- **Plant** by drawing across the soil in front of someone, by tapping it, or by dragging from them to the person you want hidden. Do it again to cut. Tab works too, with Enter or Space. On a plot, an islander, the pencil or the gardener's buttons, one press acts once, however long it's held. The other buttons may repeat under a held key. A blocked line of sight is dotted, and has an arrowhead at the person who's hidden.
+- **Cross out** the plots that you've ruled out, with the Pencil switch beside the scissors, on any island but your own.
 - **Let the days pass** to hear the bells, or pick an evening in the chart. Any hedges that give the wanted bells win, and no more than par earns a star.
 - **Tap an islander** to see the possibilities that they still believe in on each day, and which bell or silence ruled out each of the others. Tap a possibility to step inside it, and ask what the people there would believe, as deep as you like.
 - **Ask the gardener** what to do with the hedges that you've planted, on any island but your own. The button is hidden only while a win in par is showing.
@@ -28,6 +33,14 @@ If two tabs save your stars, your sprouts, your own island or one puzzle's hedge
 
 Undo takes back any change to the hedges, or on your own island to the people and their eyes. It forgets its steps when you leave the island, or another tab changes it.
 
+### The pencil
+
+It's off when a puzzle opens. While it's on, a tap, Enter or Space crosses out a bare plot, or rubs out its cross. A stroke picks its plots as it does for planting. If the first has a cross it rubs them all out, and otherwise it crosses out the bare ones. The pencil leaves hedges, yews and rocks alone, without a word, and tapping an islander still opens their beliefs.
+
+Until you rub it out, a crossed-out plot is treated as rocks are, and nothing is planted there. With the pencil off, a stroke passes over it, and a tap or a key says "You crossed that out." The one exception is Undo or Redo, which may bring a hedge back, and rubs out the cross under it.
+
+Crosses are the same in every rumor. Making one or rubbing it out isn't a change: it isn't undone, doesn't rewind the days, and leaves the gardener's answers. Cutting all hedges leaves the crosses. They aren't saved, and go when you leave the island or reload.
+
 ### The gardener
 
 A *best layout* wins every rumor with exactly par hedges. The gardener aims for whichever are nearest to your hedges, counting each cut or planting as one change. The next step is a change that brings you one nearer: cutting a *hopeless* hedge if there is one, or else any other cut, or else a planting. A hedge is hopeless if, alone with the yews, it silences someone who should ring in some rumor. Ties go by who stands behind the hedge, and then by who's hidden, from Ada to Fay.
@@ -39,6 +52,8 @@ Each press gives one more answer:
 3. The step itself, with its plot marked, and whom a hopeless hedge silences. "Do it" makes that change, like any other.
 
 The answers stay until the hedges change, or you leave or reload. Asking isn't a change.
+
+Crosses never alter the first answer. Of the nearest best layouts, the gardener aims for those with the fewest crossed-out plots, and leaves those plots for last. So a new step is on a cross only when no other change brings you nearer. The third answer keeps to whoever the second named, even if you've crossed out that plot since. While the step's plot is crossed out, the gardener says so, and "Rub it out" takes the place of "Do it". "Do it" plants or cuts even when the pencil is on.
 
 **The third answer costs the star,** and its button says so. The puzzle is then *helped*, for good and in every tab. A helped win in par shows a sprout, which counts as solved but not as a star, and a helped win over par is offered no star. A level that already has its star keeps it, and all help there is free. Nor is there a warning on a puzzle that's already helped. Help goes by a puzzle's link, as its hedges do.
 
@@ -56,7 +71,9 @@ If the browser won't save that a puzzle is helped, you still get the answer, and
 8. Reaching an evening plays the notes of just those who ring on it, and no note starts while muted. One that's already sounding may fade out after Mute.
 9. From any hedges, following the gardener reaches a best layout in exactly as many changes as the first answer counted, and no fewer would do.
 10. When the gardener says that someone can never ring with a hedge, that's true whatever else you plant.
-11. A helped puzzle never earns a star, and asking never takes away a star that a level has earned.
+11. A helped puzzle never earns a star, and asking never takes away a star that a level has earned. The one exception is help that the browser wouldn't save, as above.
+12. No plot ever has both a hedge and a cross.
+13. Crosses never change the bells that your hedges give, or whether they win.
 
 **A hedge works one way.** It blocks the view of the islander behind it, who can still be seen, and it takes two to block both ways. A search of every two-way layout for up to six islanders found only the classic schedule or total silence, so two-way hedges would leave no puzzle.
 
