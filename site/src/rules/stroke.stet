@@ -1,8 +1,9 @@
 // One press of the pointer on the map, from when it goes down until it's let go. It only collects
 // plots, and changes no garden until it's applied, so one that's interrupted can simply be dropped.
-import ./garden { Garden, Ground }
+import ./garden { Ground }
 import ./island { Islander, Plot }
 import ./layout { Point, islander_at, plot_at }
+import ./sketch { Sketch }
 
 // A fast pointer jumps, so the way between two of its positions is tried at this spacing.
 const step_length = 5.0
@@ -15,7 +16,7 @@ pub type Stroke {
   pub readonly trail: List<Point>,
   // The islander on whom it began. Then it touches only their plots.
   pub readonly owner: Islander?,
-  crossed: List<Plot> = [],
+  touched: List<Plot> = [],
 }
 
 pub fn Stroke.new(take ground: Ground, start: Point) -> Stroke {
@@ -38,7 +39,7 @@ pub fn Stroke.extend(edit self, to: Point) {
 fn Stroke.touch(edit self, point: Point) {
   plot = plot_at(@ground.population, point) else return
   if @owner is some(owner) and owner != plot.viewer { return }
-  if @ground.is_open(plot) and not @crossed.has(plot) { @crossed.push(plot) }
+  if @ground.is_open(plot) and not @touched.has(plot) { @touched.push(plot) }
 }
 
 pub fn Stroke.is_tap(self) -> Bool {
@@ -58,19 +59,24 @@ fn Stroke.plots(self) -> List<Plot> {
   }
 
   if @tapped_plot() is some(plot) { return [plot] }
-  if @is_tap() { [] } else { @crossed }
+  if @is_tap() { [] } else { @touched }
 }
 
-// A stroke that meets a hedge first cuts all that it touches, and any other plants.
-pub fn Stroke.applied_to(self, take garden: Garden) -> Garden {
-  claim result.ground == old garden.ground
+// A stroke that meets a hedge first cuts all that it touches, and any other plants. It passes over
+// crosses, so one of those never counts as its first plot.
+pub fn Stroke.applied_to(self, sketch: Sketch) -> Sketch {
+  spec before = sketch.garden.planted
+  spec picked = @plots().filter(plot => not sketch.crosses.has(plot))
+
+  claim result.garden.ground == sketch.garden.ground
+  claim every plot: Plot { result.crosses.has(plot) == sketch.crosses.has(plot) }
   claim every plot: Plot {
-    @plots().has(plot) or result.planted.has(plot) == (old garden).planted.has(plot)
+    picked.has(plot) or result.garden.planted.has(plot) == before.has(plot)
   }
 
-  claim every plot in @plots() {
-    is_cutting = (old garden).planted.has(@plots()[0])
-    result.planted.has(plot) == (not is_cutting and result.ground.is_open(plot))
+  claim every plot in picked {
+    is_cutting = before.has(picked[0])
+    result.garden.planted.has(plot) == (not is_cutting and sketch.garden.ground.is_open(plot))
   }
 
   // Any way from one islander to another changes just the hedge that hides the second from the
@@ -80,14 +86,38 @@ pub fn Stroke.applied_to(self, take garden: Garden) -> Garden {
       and islander_at(@ground.population, end) is some(hidden)
       and viewer != hidden {
     every plot: Plot {
-      (result.planted.has(plot) != (old garden).planted.has(plot))
-        == (plot == Plot { viewer, hidden } and result.ground.is_open(plot))
+      (result.garden.planted.has(plot) != before.has(plot))
+        == (plot == Plot { viewer, hidden }
+          and sketch.garden.ground.is_open(plot)
+          and not sketch.crosses.has(plot))
     }
   }
 
-  plots = @plots()
-  first = plots.first() else return garden
+  plots = @plots().filter(plot => not sketch.crosses.has(plot))
+  first = plots.first() else return sketch
+  var garden = sketch.garden
   is_planting = not garden.planted.has(first)
   for plot in plots { garden.set(plot, is_planting) }
-  garden
+  sketch.with_garden(garden)
+}
+
+// With the pencil, a stroke that meets a cross first rubs out all that it touches, and any other
+// crosses out the bare plots.
+pub fn Stroke.penciled_on(self, take sketch: Sketch) -> Sketch {
+  claim result.garden == old sketch.garden
+  claim every plot: Plot {
+    @plots().has(plot) or result.crosses.has(plot) == (old sketch).crosses.has(plot)
+  }
+
+  claim every plot in @plots() {
+    is_rubbing_out = (old sketch).crosses.has(@plots()[0])
+    is_bare = result.garden.ground.is_open(plot) and not result.garden.planted.has(plot)
+    result.crosses.has(plot) == (not is_rubbing_out and is_bare)
+  }
+
+  plots = @plots()
+  first = plots.first() else return sketch
+  is_crossing_out = not sketch.crosses.has(first)
+  for plot in plots { sketch.set_cross(plot, is_crossing_out) }
+  sketch
 }

@@ -13,8 +13,8 @@ var pointer_id = 0
 // The plot that the pointer is over, or that has the keyboard's focus.
 pub var aim: Plot? = none
 
-// The garden as it would be if the pointer were let go now.
-pub live preview = if @current is some(it) { it.applied_to(game.garden) } else { game.garden }
+// The hedges and crosses as they would be if the pointer were let go now.
+pub live preview = if @current is some(it) { it.applied_to(game.sketch) } else { game.sketch }
 
 pub live trail: List<Point> = @current?.trail else []
 
@@ -43,7 +43,7 @@ pub fn release(event: PointerEvent) {
   if event.id != @pointer_id { return }
   finished = @current.take() else return
   if not finished.is_tap() {
-    game.replant(finished.applied_to(game.garden))
+    game.replant(finished.applied_to(game.sketch).garden)
     aim_at(none)
   } else if finished.owner is some(who) {
     mind.choose(who)

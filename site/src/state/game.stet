@@ -1,4 +1,4 @@
-// The island that's being played, and the hedges that are on it.
+// The island that's being played, and the hedges and crosses that are on it.
 import extra/undo
 import widgets/toasts
 
@@ -6,6 +6,7 @@ import ../rules/forecast { Forecast }
 import ../rules/garden { Garden, Ground }
 import ../rules/island { Plot, World }
 import ../rules/puzzle { Puzzle }
+import ../rules/sketch { Sketch }
 import ./advice
 import ./days
 import ./drawing
@@ -19,10 +20,11 @@ data Setup { garden: Garden, world: World }
 
 // These are set by `begin` as soon as the address has been read. The workshop has no puzzle.
 pub var puzzle: Puzzle? = none
-pub var garden = Garden(Ground { population: 3 }, [])
+pub var sketch = Sketch(Garden(Ground { population: 3 }, []))
 pub var world: World = 1
 var history = undo.History<Setup>.new()
 
+pub live garden = @sketch.garden
 live setup = Setup { garden: @garden, world: @world }
 pub live population = @garden.ground.population
 pub live outcome = Forecast(@garden.island())
@@ -45,7 +47,7 @@ task record_win {
 
 pub fn begin(take new_puzzle: Puzzle?, take first_garden: Garden, first_world: World) {
   @puzzle = new_puzzle
-  @garden = first_garden
+  @sketch = Sketch(first_garden)
   @world = first_world
   @history.clear()
   advice.forget()
@@ -75,7 +77,7 @@ fn adopt(take next: Setup) {
     mind.close()
   }
 
-  @garden = next.garden
+  @sketch = @sketch.with_garden(next.garden)
   advice.forget()
 
   // In a puzzle the eyes are just the rumor that's being looked at, which Undo leaves alone.

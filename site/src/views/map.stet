@@ -28,7 +28,7 @@ pub view IslandMap() {
     on.pointerleave={drawing.aim_at(none)}
   >
     <Scenery population={game.population}/>
-    <SightLines island={drawing.preview.island()} aim={drawing.aim} viewer={mind.chosen}/>
+    <SightLines island={drawing.preview.garden.island()} aim={drawing.aim} viewer={mind.chosen}/>
     for plot in all_plots(game.population) key (plot.viewer, plot.hidden) {
       <PlotControl plot={plot}/>
     }
@@ -39,13 +39,13 @@ pub view IslandMap() {
       </g>
     }
     for who in 0..game.population { <Resident who={who}/> }
-    <Arrowheads island={drawing.preview.island()}/>
+    <Arrowheads island={drawing.preview.garden.island()}/>
     <polyline class="trail" points={drawing.trail.map(point => point.svg()).join(" ")}/>
   </svg>
 }
 
 view PlotControl(plot: Plot) {
-  live growth = drawing.preview.growth(plot)
+  live growth = drawing.preview.garden.growth(plot)
 
   <g
     class="plot"
