@@ -29,6 +29,19 @@ pub fn is_hedged(tab: BrowserTab, hides: Str) -> Bool {
 
 pub fn count_hedges(tab: BrowserTab) -> Int { tab.count(css(".plot[aria-checked=true]")) }
 
+pub fn is_crossed(tab: BrowserTab, hides: Str) -> Bool {
+  tab.count(css("[data-cross='{hides}']")) == 1
+}
+
+pub fn count_crosses(tab: BrowserTab) -> Int { tab.count(css(".cross")) }
+
+// Picks up the pencil, crosses out or rubs out each plot, and puts it down again.
+pub fn toggle_crosses(tab: BrowserTab, plots: [Text]) {
+  tab.click("Pencil")
+  for hides in plots { toggle(tab, hides) }
+  tab.click("Pencil")
+}
+
 pub fn move_to(tab: BrowserTab, point: Point) { tab.point_at(css("#map"), point.x, point.y) }
 
 pub fn draw(tab: BrowserTab, points: [Point]) {

@@ -1,4 +1,4 @@
-// The pointer on the map.
+// The pointer on the map, and whether it's the pencil.
 import ../rules/island { Plot }
 import ../rules/layout { Point, map_size, plot_at }
 import ../rules/stroke { Stroke }
@@ -13,8 +13,14 @@ var pointer_id = 0
 // The plot that the pointer is over, or that has the keyboard's focus.
 pub var aim: Plot? = none
 
+pub var is_pencil_on = false
+
 // The hedges and crosses as they would be if the pointer were let go now.
-pub live preview = if @current is some(it) { it.applied_to(game.sketch) } else { game.sketch }
+pub live preview = match @current {
+  none => game.sketch
+  some(it) if @is_pencil_on => it.penciled_on(game.sketch)
+  some(it) => it.applied_to(game.sketch)
+}
 
 pub live trail: List<Point> = @current?.trail else []
 
@@ -43,14 +49,26 @@ pub fn release(event: PointerEvent) {
   if event.id != @pointer_id { return }
   finished = @current.take() else return
   if not finished.is_tap() {
-    game.replant(finished.applied_to(game.sketch).garden)
+    if @is_pencil_on {
+      game.pencil_in(finished)
+    } else {
+      game.replant(finished.applied_to(game.sketch).garden)
+    }
+
     aim_at(none)
   } else if finished.owner is some(who) {
     mind.choose(who)
   } else if finished.tapped_plot() is some(plot) {
-    game.toggle(plot)
+    tap(plot)
   }
 }
+
+// A key or a screen reader's click on a plot counts as a tap too.
+pub fn tap(plot: Plot) {
+  if @is_pencil_on { game.toggle_cross(plot) } else { game.toggle(plot) }
+}
+
+pub fn set_pencil(is_on: Bool) { @is_pencil_on = is_on }
 
 pub fn cancel() {
   @current = none

@@ -7,6 +7,7 @@ import ../rules/garden { Garden, Ground }
 import ../rules/island { Plot, World }
 import ../rules/puzzle { Puzzle }
 import ../rules/sketch { Sketch }
+import ../rules/stroke { Stroke }
 import ./advice
 import ./days
 import ./drawing
@@ -52,6 +53,7 @@ pub fn begin(take new_puzzle: Puzzle?, take first_garden: Garden, first_world: W
   @history.clear()
   advice.forget()
   drawing.cancel()
+  drawing.set_pencil(false)
   mind.close()
   days.rewind()
 }
@@ -61,7 +63,7 @@ pub fn show_world(next: World) {
   mind.wake()
 }
 
-// Every change that a player makes goes through this, so that it can be undone.
+// Every change that a player makes to the island goes through this, so that it can be undone.
 pub fn change(take next_garden: Garden, next_world: World) {
   next = Setup { garden: next_garden, world: next_world }
   if next == @setup { return }
@@ -94,6 +96,7 @@ pub fn toggle(plot: Plot) {
   match @garden.growth(plot) {
     :rocks => toasts.show("Nothing grows on rocks.")
     :old_hedge => toasts.show("The old yews can’t be cut.")
+    :bare if @sketch.crosses.has(plot) => toasts.show("You crossed that out.")
     :bare | :hedge => {
       var next = @garden
       next.set(plot, not next.planted.has(plot))
@@ -103,6 +106,10 @@ pub fn toggle(plot: Plot) {
 }
 
 pub fn clear() { replant(Garden(@garden.ground, [])) }
+
+// A cross isn't a change, so these two leave Undo, the days, the gardener and the saves alone.
+pub fn toggle_cross(plot: Plot) { @sketch.set_cross(plot, not @sketch.crosses.has(plot)) }
+pub fn pencil_in(stroke: Stroke) { @sketch = stroke.penciled_on(@sketch) }
 
 pub fn step_back() {
   var step = @setup

@@ -9,6 +9,7 @@ import ../state/drawing
 import ../state/game
 import ../state/mind
 import ./bell { HasRung, Ringing, Wanted }
+import ./crosses { Crosses }
 import ./figure { Figure }
 import ./hedge { PlotArt }
 import ./scenery { Scenery }
@@ -40,12 +41,23 @@ pub view IslandMap() {
     }
     for who in 0..game.population { <Resident who={who}/> }
     <Arrowheads island={drawing.preview.garden.island()}/>
+    <Crosses population={game.population} plots={drawing.preview.crosses}/>
     <polyline class="trail" points={drawing.trail.map(point => point.svg()).join(" ")}/>
   </svg>
+  <span id="crossed-out" hidden>"Crossed out."</span>
+}
+
+table description_ids(is_crossed: Bool, is_next_step: Bool) -> Literal? {
+  true  | true  => "crossed-out gardener-step"
+  true  | false => "crossed-out"
+  false | true  => "gardener-step"
+  false | false => none
 }
 
 view PlotControl(plot: Plot) {
   live growth = drawing.preview.garden.growth(plot)
+  live is_crossed = drawing.preview.crosses.has(plot)
+  live is_off_limits = if drawing.is_pencil_on { @growth == :hedge } else { @is_crossed }
 
   <g
     class="plot"
@@ -54,11 +66,11 @@ view PlotControl(plot: Plot) {
     tabindex="0"
     aria-label="Hide {name_of(plot.hidden)} from {name_of(plot.viewer)}"
     aria-checked={@growth is :hedge | :old_hedge}
-    aria-describedby={if advice.step?.plot == plot { "gardener-step" }}
-    aria-disabled={@growth is :rocks | :old_hedge}
-    on.click={if event.click_count == 0 { game.toggle(plot) }}
-    on.keydown.enter={if not event.repeat { game.toggle(plot) }}
-    on.keydown.space.prevent={if not event.repeat { game.toggle(plot) }}
+    aria-describedby={description_ids(@is_crossed, advice.step?.plot == plot)}
+    aria-disabled={@is_off_limits or @growth is :rocks | :old_hedge}
+    on.click={if event.click_count == 0 { drawing.tap(plot) }}
+    on.keydown.enter={if not event.repeat { drawing.tap(plot) }}
+    on.keydown.space.prevent={if not event.repeat { drawing.tap(plot) }}
     on.focus={drawing.aim_at(plot)}
     on.blur={drawing.aim_at(none)}
   >

@@ -1,9 +1,11 @@
-.stage { color: white }
-
 /* The map is square, and this leaves room for the top bar and the caption. */
-.frame { position: relative; width: min(100%, max(22rem, 100dvh - 8.5rem)); margin-inline: auto }
+.stage { --map-width: min(100%, max(22rem, 100dvh - 8.5rem)); color: white }
+
+.frame { position: relative; width: var(--map-width); margin-inline: auto }
 
 .tools { position: absolute; top: 0; right: 0; display: flex; gap: .25rem }
+
+.tools .pencil[aria-checked=true] { border-color: white; background: var(--gold); color: var(--ink) }
 
 .caption {
   min-height: 3em;
@@ -29,15 +31,23 @@
 
 @media (width < 760px) {
   .stage { order: -1 }
+}
+
+/* A touch screen's buttons are larger, so on a small map they would cover Ada's bell. */
+@media (width < 760px), (pointer: coarse) and ((width < 870px) or (height < 600px)) {
   .tools { top: calc(100% + .5rem) }
 
   .caption {
     display: grid;
     align-items: center;
+    width: var(--map-width);
     min-height: 3.2rem;
+    margin-inline: auto;
     padding: 0 9.2rem 0 .3rem;
     text-align: start;
     font-size: .85rem;
     line-height: 1.25;
   }
+
+  .stage:has(.pencil) .caption { padding-right: 12.2rem }
 }

@@ -12,6 +12,7 @@ import ./map { IslandMap }
 fn describe_plot(plot: Plot) -> Text {
   (viewer, hidden) = (name_of(plot.viewer), name_of(plot.hidden))
   match game.garden.growth(plot) {
+    :bare if game.sketch.crosses.has(plot) => "You’ve ruled out hiding {hidden} from {viewer}."
     :bare => "A hedge here would hide {hidden} from {viewer}."
     :hedge => "This hedge hides {hidden} from {viewer}."
     :old_hedge => "These old yews hide {hidden} from {viewer}, and can’t be cut."
@@ -26,13 +27,16 @@ pub view Stage() {
       <Sky/>
       <Tools/>
     </div>
-    <p class="caption">
+    // The pencil leaves a plot unchecked, so a screen reader learns what it did from the caption.
+    <p class="caption" aria-live={if drawing.is_pencil_on { "polite" } else { "off" }}>
       if drawing.aim is some(plot) {
         {describe_plot(plot)}
       } else if mind.daydreams.last() is some(daydream) {
         "You’re inside {name_of(daydream.dreamer)}’s imagination."
       } else if mind.chosen is some(who) {
         "This is the island as {name_of(who)} knows it."
+      } else if drawing.is_pencil_on {
+        "The pencil is on. Cross out the plots that you’ve ruled out."
       } else {
         "Draw across the soil in front of someone to block their view."
       }
@@ -82,5 +86,21 @@ view Tools() {
     >
       <Icon name={icons.scissors}/>
     </button>
+    if game.puzzle is not none { <PencilSwitch/> }
   </div>
+}
+
+view PencilSwitch() {
+  // A held Enter would switch it on and off again and again.
+  <button
+    class="icon on-sea pencil"
+    role="switch"
+    aria-label="Pencil"
+    data-tip="Pencil"
+    aria-checked={drawing.is_pencil_on}
+    on.click={drawing.set_pencil(not drawing.is_pencil_on)}
+    on.keydown={if event.repeat and event.key == "Enter" { event.prevent_default() }}
+  >
+    <Icon name={icons.pencil}/>
+  </button>
 }
