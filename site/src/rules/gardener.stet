@@ -1,4 +1,4 @@
-// What the gardener advises, given the hedges that a player has planted.
+// What the gardener advises, given the hedges that a player has planted and their crosses.
 import ./fewest { best_layouts, has_same_hedges, is_best, is_island_of }
 import ./forecast { Forecast }
 import ./garden { Garden }
@@ -64,11 +64,27 @@ spec fn is_truthful(step: Step, puzzle: Puzzle, garden: Garden) -> Bool {
     and if step.change is :cut_hopeless(it) { is_hopeless(puzzle, step.plot, it) }
 }
 
-pub fn advise(puzzle: Puzzle, garden: Garden) -> Advice {
+spec fn avoids(layout: Garden, crosses: [Plot]) -> Bool {
+  every plot in layout.planted { not crosses.has(plot) }
+}
+
+// Crosses only choose among the nearest best layouts. They may be mistaken, so the count ignores
+// them, or following the gardener could take longer than it has to, or never end.
+pub fn advise(puzzle: Puzzle, garden: Garden, crosses: [Plot]) -> Advice {
   require garden.ground == puzzle.answer.ground
   claim is_good(result, puzzle, garden)
   claim if result.step is some(step) {
     garden.ground.is_open(step.plot) and is_truthful(step, puzzle, garden)
+  }
+
+  // While some nearest best layout has no hedge on a cross, the step leads to one of those.
+  claim if result.step is some(step)
+      and any goal: Garden { is_nearest(puzzle, garden, goal) and avoids(goal, crosses) } {
+    any goal: Garden {
+      is_nearest(puzzle, garden, goal)
+        and avoids(goal, crosses)
+        and goal.planted.has(step.plot) != garden.planted.has(step.plot)
+    }
   }
 
   // Best layouts are all of one size, so those that need the fewest cuts need the fewest changes.
@@ -82,11 +98,21 @@ pub fn advise(puzzle: Puzzle, garden: Garden) -> Advice {
     fewest_cuts_is_nearest(puzzle, garden, best, layout)
   }
 
-  Advice { to_cut, to_plant: count_extra(goal, garden), step: next_step(puzzle, garden, nearest) }
+  step = next_step(puzzle, garden, least_crossed(nearest, crosses), crosses)
+  Advice { to_cut, to_plant: count_extra(goal, garden), step }
 }
 
-// Picks among the changes that any of the `nearest` layouts needs.
-fn next_step(puzzle: Puzzle, garden: Garden, nearest: [Garden]) -> Step? {
+fn least_crossed(layouts: [Garden], crosses: [Plot]) -> List<Garden> {
+  fewest_crossed = layouts.map(layout => count_crossed(layout, crosses)).min()
+  layouts.filter(layout => count_crossed(layout, crosses) == fewest_crossed)
+}
+
+fn count_crossed(layout: Garden, crosses: [Plot]) -> Int {
+  layout.planted.count(plot => crosses.has(plot))
+}
+
+// Picks among the changes that any of the `nearest` layouts needs. Crossed-out plots come last.
+fn next_step(puzzle: Puzzle, garden: Garden, nearest: [Garden], crosses: [Plot]) -> Step? {
   proved require every layout in nearest { layout.ground == garden.ground }
   claim if result is none {
     every layout in nearest { has_same_hedges(garden, layout) }
@@ -102,7 +128,10 @@ fn next_step(puzzle: Puzzle, garden: Garden, nearest: [Garden]) -> Step? {
 
   plots = garden.ground.open_plots()
     .filter(plot => nearest.any(layout => layout.planted.has(plot) != garden.planted.has(plot)))
-  plot = try plots.min_by(it => (rank(step_at(puzzle, garden, it).change), it.viewer, it.hidden))
+  plot = try plots.min_by(it => {
+    (crosses.has(it), rank(step_at(puzzle, garden, it).change), it.viewer, it.hidden)
+  })
+
   step_at(puzzle, garden, plot)
 }
 

@@ -25,16 +25,19 @@ pub view Gardener(puzzle: Puzzle) {
       }
       if advice.step is some(step) {
         <div class="step">
-          <p class="answer" id="gardener-step">{describe_step(puzzle, step)}</p>
+          <p class="answer" id="gardener-step">
+            {describe_step(puzzle, step)}
+            if advice.is_step_crossed_out { " You’ll have to rub out your cross first." }
+          </p>
           <button
             class="primary"
             aria-describedby="gardener-step"
             on.click={
               advice.follow()
-              Window.focus("ask")
+              if advice.step is none { Window.focus("ask") }
             }
           >
-            "Do it"
+            if advice.is_step_crossed_out { "Rub it out" } else { "Do it" }
           </button>
         </div>
       }

@@ -1,7 +1,8 @@
 import test_tabs { BrowserTab, css, open_tab, wait }
 
 import ../playing {
-  answers, ask, count_hedges, follow_gardener, hold, is_hedged, let_days_pass, open_with, toggle,
+  answers, ask, count_crosses, count_hedges, follow_gardener, hold, is_hedged, let_days_pass,
+  open_with, toggle, toggle_crosses,
 }
 
 with test_tabs
@@ -220,4 +221,60 @@ test "when a win hides the button, the focus stays where it was on the page" {
   tab.press_in("Ask the gardener", "p")
   wait(7s)
   expect tab.count(css("#ask")) == 0 and tab.is_focused(css("#gardener"))
+}
+
+test "the gardener goes round a cross that's made before the second answer" {
+  tab = open_with("3", [])
+  presses = each(0, 1)
+  ask(tab, times: presses)
+  toggle_crosses(tab, ["Dot from Ada"])
+  expect answers(tab).size == presses
+  ask(tab, times: 3 - presses)
+  expect answers(tab) == ["1 to plant.", "Look at what Cy can see.", "Hide Dot from Cy."]
+}
+
+test "after the second answer, the gardener goes round a cross only by the same islander's plots" {
+  gift = open_with("gift-279241048326", [])
+  ask(gift, times: 2)
+  toggle_crosses(gift, ["Bo from Ada"])
+  ask(gift)
+  expect answers(gift) == ["5 to plant.", "Look at what Ada can see.", "Hide Cy from Ada."]
+
+  level = open_with("3", [])
+  ask(level, times: 2)
+  toggle_crosses(level, ["Dot from Ada"])
+  ask(level)
+  expect answers(level)[1..]
+    == ["Look at what Ada can see.", "Hide Dot from Ada. You’ll have to rub out your cross first."]
+}
+
+test "when the only best layout is crossed out, following the gardener still reaches it" {
+  tab = open_with("1", [])
+  key = each("enter", "space")
+  toggle_crosses(tab, ["Bo from Ada", "Cy from Bo"])
+  ask(tab, times: 3)
+  expect answers(tab) == [
+    "1 to plant.",
+    "Look at what Ada can see.",
+    "Hide Bo from Ada. You’ll have to rub out your cross first.",
+  ]
+
+  expect tab.attribute("Hide Bo from Ada", "aria-describedby") == "crossed-out gardener-step"
+  hold(tab, "Rub it out", key, repeats: 3)
+  expect count_crosses(tab) == 1 and count_hedges(tab) == 0 and tab.is_disabled("Undo")
+  expect answers(tab)[2] == "Hide Bo from Ada." and tab.is_focused("Do it")
+  tab.press(key)
+  let_days_pass(tab)
+  expect tab.is_visible("In par, with the gardener’s help.") and count_crosses(tab) == 1
+}
+
+test "crossing out the step keeps the answers, and Do it plants even with the pencil on" {
+  tab = open_with("1", [])
+  ask(tab, times: 3)
+  tab.click("Pencil")
+  toggle(tab, "Bo from Ada")
+  expect answers(tab).size == 3 and tab.is_visible("Rub it out") and not tab.is_visible("Do it")
+  toggle(tab, "Bo from Ada")
+  tab.click("Do it")
+  expect is_hedged(tab, "Bo from Ada") and count_crosses(tab) == 0
 }
