@@ -87,6 +87,30 @@ pub fn advise(puzzle: Puzzle, garden: Garden, crosses: [Plot]) -> Advice {
     }
   }
 
+  nearest = nearest_layouts(puzzle, garden)
+  aims = least_crossed(nearest, crosses)
+  prove every layout in aims { is_nearest(puzzle, garden, layout) }
+  prove every rival: Garden {
+    if is_nearest(puzzle, garden, rival) and avoids(rival, crosses) {
+      any layout in nearest { avoids(layout, crosses) }
+    }
+  }
+
+  Advice {
+    to_cut: count_extra(garden, aims[0]),
+    to_plant: count_extra(aims[0], garden),
+    step: next_step(puzzle, garden, aims, crosses),
+  }
+}
+
+fn nearest_layouts(puzzle: Puzzle, garden: Garden) -> List<Garden> {
+  claim not result.is_empty() and every layout in result { is_nearest(puzzle, garden, layout) }
+  claim every rival: Garden {
+    if is_nearest(puzzle, garden, rival) {
+      any layout in result { has_same_hedges(layout, rival) }
+    }
+  }
+
   // Best layouts are all of one size, so those that need the fewest cuts need the fewest changes.
   best = best_layouts(puzzle)
   goal =
@@ -98,16 +122,33 @@ pub fn advise(puzzle: Puzzle, garden: Garden, crosses: [Plot]) -> Advice {
     fewest_cuts_is_nearest(puzzle, garden, best, layout)
   }
 
-  step = next_step(puzzle, garden, least_crossed(nearest, crosses), crosses)
-  Advice { to_cut, to_plant: count_extra(goal, garden), step }
+  prove nearest.has(goal)
+  prove every rival: Garden {
+    if is_nearest(puzzle, garden, rival) {
+      any layout in best {
+        has_same_hedges(layout, rival) and cuts(garden, layout) == to_cut
+      }
+    }
+  } by {
+    nearest_is_listed(puzzle, garden, best, goal, rival)
+  }
+
+  nearest
 }
 
 fn least_crossed(layouts: [Garden], crosses: [Plot]) -> List<Garden> {
+  claim result.is_empty() == layouts.is_empty() and every layout in result { layouts.has(layout) }
+  claim if any layout in layouts { avoids(layout, crosses) } {
+    every layout in result { avoids(layout, crosses) }
+  }
+
   fewest_crossed = layouts.map(layout => count_crossed(layout, crosses)).min()
   layouts.filter(layout => count_crossed(layout, crosses) == fewest_crossed)
 }
 
 fn count_crossed(layout: Garden, crosses: [Plot]) -> Int {
+  claim result >= 0 and (result == 0) == avoids(layout, crosses)
+
   layout.planted.count(plot => crosses.has(plot))
 }
 
