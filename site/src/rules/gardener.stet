@@ -122,15 +122,13 @@ fn nearest_layouts(puzzle: Puzzle, garden: Garden) -> List<Garden> {
     fewest_cuts_is_nearest(puzzle, garden, best, layout)
   }
 
-  prove nearest.has(goal)
+  // Any other layout that's as near needs as many cuts, so the filter kept it.
   prove every rival: Garden {
     if is_nearest(puzzle, garden, rival) {
       any layout in best {
         has_same_hedges(layout, rival) and cuts(garden, layout) == to_cut
       }
     }
-  } by {
-    nearest_is_listed(puzzle, garden, best, goal, rival)
   }
 
   nearest

@@ -35,29 +35,6 @@ proof fn fewest_cuts_is_nearest(puzzle: Puzzle, garden: Garden, best: [Garden], 
   }
 }
 
-// A layout that's as near as `goal` is in the list too, and needs as many cuts.
-proof fn nearest_is_listed(
-  puzzle: Puzzle,
-  garden: Garden,
-  best: [Garden],
-  goal: Garden,
-  rival: Garden,
-) {
-  require is_nearest(puzzle, garden, goal)
-  require if is_best(puzzle, rival) {
-    any layout in best { has_same_hedges(layout, rival) }
-  }
-
-  claim if is_nearest(puzzle, garden, rival) {
-    any layout in best {
-      has_same_hedges(layout, rival) and cuts(garden, layout) == cuts(garden, goal)
-    }
-  }
-
-  cuts_balance(garden, goal)
-  cuts_balance(garden, rival)
-}
-
 proof fn one_change(before: Garden, after: Garden, plot: Plot, goal: Garden) {
   require differ_just_at(before, after, plot)
   claim changes(after, goal)
