@@ -100,13 +100,20 @@ If the browser won't save that a puzzle is helped, you still get the answer, and
 - No layout wins a generated puzzle or a gift with fewer hedges than its par, and one wins with exactly par. Finding that layout keeps the puzzle's rumors, rocks, yews and target. For the twenty puzzles, par is only tested.
 - A generated puzzle's par is never 0, and no gift that a link opens can be won by planting nothing. That every other gift does open is only tested.
 - An attempt's bells are accepted exactly when they match the target in every rumor. Otherwise the miss is the first bell that differs, with the evenings when it was really wanted and heard.
-- No hedge is planted on rocks, on a yew or twice, and every hedge that's asked for on open ground is planted. Planting or cutting one leaves the others alone. A stroke plants or cuts just the plots that it picked, and one from an islander to another changes just the hedge that hides the second from the first. Which plots any other stroke picks, and who is under the pointer, are only tested.
+- No hedge is planted on rocks, on a yew or twice, and every hedge that's asked for on open ground is planted, crosses aside. Planting or cutting one leaves the others alone. A stroke plants or cuts just the plots that it picked and that have no cross, and one from an islander to another changes just the hedge that hides the second from the first, unless that's crossed out. Which plots any other stroke picks, and who is under the pointer, are only tested.
 - Adding a win to the record makes that level's best the fewer of its old best and this win's hedges, and changes no other level. A level has a star just when its best win without help is within par, and a sprout just when it has no star and its best helped win is. That the page records only real wins, with the right level and count, and as helped just when they were, is only tested.
+
+**The pencil**
+- No plot has both a hedge and a cross, and no cross is on yews or rocks. That's a rule of the type that holds them, so no code can break it.
+- Making or rubbing out crosses, singly or by a stroke, leaves the hedges and the ground exactly as they were. That the page works out the bells and the win from those alone is only tested.
+- A pencil stroke rubs out all the plots that it picked if the first has a cross, and otherwise crosses out the bare ones. It changes no other.
+- A planting stroke keeps every cross. Bringing back a layout rubs out just the crosses under its hedges. That a tap or the gardener's button never plants on a cross is only tested.
 
 **The gardener**
 - The search finds every best layout, and nothing else.
-- From any hedges, the numbers to cut and to plant are those of a best layout, and no best layout takes fewer changes.
+- From any hedges and crosses, the numbers to cut and to plant are those of a best layout, and no best layout takes fewer changes.
 - The next step is on open ground, and is a cut just when there's a hedge there. Making it takes exactly one off the count. The count is 0, and there's no step, just when the hedges win every rumor with exactly par. Which of several such steps is preferred is only tested.
+- If some nearest best layout has no hedge on a cross, the step that's worked out leads to such a one. What's preferred when they all have is only tested, and so is which answers stand when the crosses change between presses.
 - Whoever is said never to ring with a hedge should ring in that rumor, and never does, whatever else is planted. That every hopeless hedge is noticed, and that the first rumor and islander are named, is only tested, and so are the sentences themselves.
 
 **Your own island**
@@ -129,10 +136,12 @@ A world or an islander has to belong to the island that it's used with, the gard
 - After each event of every page test, the ground and the rumor being played are the puzzle's own, and your own island is the one that's saved.
 - Two tabs that change your own island stay the same, and Undo and Redo go through every kind of change to it (own_island.tests).
 - Which hedges a puzzle opens with, as three tabs change, reload and close, agrees with a plain model (kept_hedges.tests).
-- The gardener agrees with a plain model that tries every layout, at each step from seven starts on every level, on six generated puzzles and gifts, and on drawn puzzles (rules/gardener.tests).
+- The gardener agrees with a plain model that tries every layout, at each step from seven starts, with and without crosses, on every level, on six generated puzzles and gifts, and on drawn puzzles (rules/gardener.tests).
 - The gardener's answers and marks, what clears them, and that they're in view together on a phone (views/gardener.tests). What's there for a screen reader hasn't been tried with a real one.
+- Hedges, crosses, Undo, Redo and the bells agree with a plain model in random play (pencil.tests), and any stroke treats crosses as it would rocks (rules/stroke.tests).
+- The pencil's switch, its captions, and that crosses go when you leave (views/crosses.tests). What's there for a screen reader hasn't been tried with a real one. The colors of a cross and of the switch were only looked at.
 - Rule 11, with tabs that slept through a save, with full storage, and with three tabs against a plain model (help.tests).
-- A held Enter or Space acts once on every plot and islander of two levels (views/map.tests), and on the gardener's buttons.
+- A held Enter or Space acts once on every plot and islander of two levels (views/map.tests), and on the pencil and the gardener's buttons.
 - Which notes are played on each evening, in a rumor or a daydream too, and that none starts while muted (state/chimes.tests). One that's already sounding fades out. Of the Web Audio that makes a note, only that it raises no error is tested.
 - The rest of the page: the verdict, the other wording, strokes by mouse and finger, the keyboard, undo, saving, several tabs that win at once, and narrow screens. One test plays the whole game. The hints aren't tested, and nor are the lessons but the second.
 
@@ -140,7 +149,7 @@ A world or an islander has to belong to the island that it's used with, the gard
 
 | In site/src | What it has |
 |-|-|
-| rules/ | Plain functions and their claims. Start with forecast.stet. fewest.stet finds par and the best layouts, and gardener.stet advises. chains.stet, chain_proof.stet and the lemmas' files are only for proofs. |
+| rules/ | Plain functions and their claims. Start with forecast.stet. fewest.stet finds par and the best layouts, and gardener.stet advises. sketch.stet keeps the crosses. chains.stet, chain_proof.stet and the lemmas' files are only for proofs. |
 | state/ | The page's vars, and what changes them. |
 | views/ | The HTML and SVG, each with its styles, and the page tests. |
 
