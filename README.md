@@ -79,14 +79,16 @@ If the browser won't save that a puzzle is helped, you still get the answer, and
 
 ## What's proved
 
+The proofs cover the game's logic, and not the page that shows it. Rules 1 to 4, 10 and 12 are proved. So are parts of rules 5, 9 and 13, as below. Rules 6, 7, 8 and 11 rest on tests.
+
 **The bells**
 - For any hedges and eyes, and on every day without end, an islander has rung exactly when rule 1 says, going only by the bells of earlier evenings. So a schedule's "never" means never.
 - The possibilities considered are all the colorings with at least one pair of blue eyes.
 - On an island of *n* people, no bell comes after evening *n*, and nobody's possibilities change after the day that follows. So the chart's "Never" column and the "Later" tab can stand for the rest of time.
-- The schedules agree with a second method that never looks at possibilities (chains.stet, which is a spoiler), and so does the quick way of working out one schedule (tracing.stet).
+- The shortcut that's used to find par and to advise gives the same bells as rule 1. It's explained in chains.stet, which is a spoiler.
 - Whoever is hidden from someone with blue eyes never rings.
 - Working out the bells always ends, and never panics.
-- An evening's list of ringers has each of its bells once, and no other.
+- An evening's list of ringers has everyone who rings on it, once, and nobody else.
 
 **The beliefs**
 - What an islander believes is exactly what fits their sight and the bells so far. It always includes the truth, and is down to one color of their own just when they've rung or will that evening.
@@ -96,31 +98,34 @@ If the browser won't save that a puzzle is helped, you still get the answer, and
 - What they say of their own color is true. Nobody says "I'll never know my color" who could deduce it on any day.
 
 **The puzzles**
-- A puzzle's target is the schedule of a layout whose planted hedges are all on open ground. Making a puzzle keeps its rumors, rocks and yews. So does trimming its answer, which also keeps its target and adds no hedge. That trimming leaves no spare hedge is only tested.
-- No layout wins a generated puzzle or a gift with fewer hedges than its par, and one wins with exactly par. Finding that layout keeps the puzzle's rumors, rocks, yews and target. For the twenty puzzles, par is only tested.
+- A puzzle's wanted bells come from a layout that you're allowed to plant.
+- No layout wins a generated puzzle or a gift with fewer hedges than its par, and one wins with exactly par. Working out par never changes the puzzle's rumors, rocks, yews or wanted bells. For the twenty puzzles, par is only tested.
 - A generated puzzle's par is never 0, and no gift that a link opens can be won by planting nothing. That every other gift does open is only tested.
-- An attempt's bells are accepted exactly when they match the target in every rumor. Otherwise the miss is the first bell that differs, with the evenings when it was really wanted and heard.
-- No hedge is planted on rocks, on a yew or twice, and every hedge that's asked for on open ground is planted, crosses aside. Planting or cutting one leaves the others alone. A stroke plants or cuts just the plots that it picked and that have no cross, and one from an islander to another changes just the hedge that hides the second from the first, unless that's crossed out. Which plots any other stroke picks, and who is under the pointer, are only tested.
-- Adding a win to the record makes that level's best the fewer of its old best and this win's hedges, and changes no other level. A level has a star just when its best win without help is within par, and a sprout just when it has no star and its best helped win is. That the page records only real wins, with the right level and count, and as helped just when they were, is only tested.
+- Your hedges win exactly when they give the wanted bells in every rumor. Otherwise the bell that's reported is the first wrong one, by rumor and then from Ada to Fay, with the true evenings.
+- A hedge can be planted on any plot but rocks or yews, and never counts twice. Planting or cutting one leaves the others alone.
+- With the pencil off, a stroke plants or cuts just the plots that it picks, and passes over crosses. One from an islander to another changes only the plot that hides the second from the first. Which plots any other stroke picks, and who is under the pointer, are only tested.
+- Recording a win keeps that level's fewest hedges so far, and changes no other level.
+- In All islands, a level has a star just when it has a recorded win in par without help. Failing that, it has a sprout just when it has a helped one. That wins and help are recorded rightly is only tested, and so is the star or sprout that's shown as you win.
 
 **The pencil**
 - No plot has both a hedge and a cross, and no cross is on yews or rocks. That's a rule of the type that holds them, so no code can break it.
 - Making or rubbing out crosses, singly or by a stroke, leaves the hedges and the ground exactly as they were. That the page works out the bells and the win from those alone is only tested.
 - A pencil stroke rubs out all the plots that it picked if the first has a cross, and otherwise crosses out the bare ones. It changes no other.
-- A planting stroke keeps every cross. Bringing back a layout rubs out just the crosses under its hedges. That a tap or the gardener's button never plants on a cross is only tested.
+- A planting stroke keeps every cross. A layout that Undo or Redo brings back rubs out just the crosses under its hedges. That a tap or the gardener's button never plants on a cross is only tested.
 
 **The gardener**
-- The search finds every best layout, and nothing else.
+- The gardener considers every best layout, and no other.
 - From any hedges and crosses, the numbers to cut and to plant are those of a best layout, and no best layout takes fewer changes.
-- The next step is on open ground, and is a cut just when there's a hedge there. Making it takes exactly one off the count. The count is 0, and there's no step, just when the hedges win every rumor with exactly par. Which of several such steps is preferred is only tested.
-- If some nearest best layout has no hedge on a cross, the step that's worked out leads to such a one. What's preferred when they all have is only tested, and so is which answers stand when the crosses change between presses.
-- Whoever is said never to ring with a hedge should ring in that rumor, and never does, whatever else is planted. That every hopeless hedge is noticed, and that the first rumor and islander are named, is only tested, and so are the sentences themselves.
+- The next step is never on rocks or yews, and is a cut just when there's a hedge there. Making it takes exactly one off the count. Which of several such steps comes first is only tested.
+- There's nothing to change just when your hedges win every rumor with exactly par.
+- If one of the nearest best layouts avoids all your crosses, the next step leads toward one that does. That may not hold for a cross that's made after the second answer. That case is only tested, and so is the advice when none avoids them.
+- Whoever is said never to ring with a hedge should ring in that rumor, and never does, whatever else is planted. That every hopeless hedge is noticed, and that the first rumor and islander are named, is only tested.
 
 **Your own island**
-- Its number reads back as the same people, eyes and hedges. The garden that's made from it has just those hedges, and its puzzle asks for the bells that it gives. Putting that number in an address, and saving it, are only tested.
+- The island is saved and sent as one number, which reads back as the same people, eyes and hedges. As a gift, it asks for the bells that those hedges give. Putting that number in a link, and saving it, are only tested.
 - Changing someone's eyes changes nothing else, and is refused just when they're the last blue pair. Changing the number of islanders keeps the hedges and eyes of those who stay, except that Ada's turn blue if nobody else's would be.
 
-**Where the proofs stop.** They're about the functions in site/src/rules, when they return, and only working out the bells is proved always to return. They say nothing of which values the page passes to those functions, or of how it draws their answers. The claims use `eye_color`, `Level.par`, `islander_at` and `Stroke.plots` as the code does, so read those as part of the rules.
+**Where the proofs stop.** They're about the functions in site/src/rules, when they return, and only working out the bells is proved always to return. They say nothing of taps and keys, saving, sound, which values the page passes to those functions, or how it draws their answers. Nor do they cover wording, apart from what islanders say of their own color. So the sentences that give a reason, a wrong bell or the gardener's advice are only tested. The claims use `eye_color`, `Level.par`, `islander_at` and `Stroke.plots` as the code does, so read those as part of the rules.
 
 ## What's checked as it runs
 
