@@ -38,3 +38,13 @@ export const opened = hedges => ({
   canUndo: false,
   canRedo: false,
 })
+
+// Choices that a seed repeats.
+export class Random {
+  constructor(seed) { this.state = Math.imul(seed, 2654435761) >>> 0 }
+
+  pick(choices) {
+    this.state = (Math.imul(this.state, 1664525) + 1013904223) >>> 0
+    return choices[Math.floor(this.state / 2 ** 32 * choices.length)]
+  }
+}
