@@ -27,6 +27,7 @@ The browser keeps your stars and sprouts for the twenty puzzles, which puzzles t
 - A tab where you've changed that puzzle's hedges keeps its own layout, through reloads too, so two tabs can try different ones.
 - Any other tab opens the puzzle with the layout that was changed last, in whichever tab. Undo, Redo and cutting all hedges are changes. Opening a puzzle isn't.
 - A puzzle opens on day 1, with nothing to undo, and wins nothing until the days pass.
+- Back and Forward open a puzzle as a reload would, so it has no crosses and no gardener's answers.
 - Saving one puzzle's hedges never disturbs another's.
 
 If two tabs save your stars, your sprouts, your own island or one puzzle's hedges within a few milliseconds, one of the changes may be lost. If the browser won't save, the page says so. A tab that the browser duplicates or restores counts as the one that it came from.
@@ -74,12 +75,13 @@ If the browser won't save that a puzzle is helped, you still get the answer, and
 11. A helped puzzle never earns a star, and asking never takes away a star that a level has earned. The one exception is help that the browser wouldn't save, as above.
 12. No plot ever has both a hedge and a cross.
 13. Crosses never change the bells that your hedges give, or whether they win.
+14. Back and Forward never lose a hedge that you planted.
 
 **A hedge works one way.** It blocks the view of the islander behind it, who can still be seen, and it takes two to block both ways. A search of every two-way layout for up to six islanders found only the classic schedule or total silence, so two-way hedges would leave no puzzle.
 
 ## What's proved
 
-The proofs cover the game's logic, and not the page that shows it. Rules 1 to 4, 10 and 12 are proved. So are parts of rules 5, 9 and 13, as below. Rules 6, 7, 8 and 11 rest on tests.
+The proofs cover the game's logic, and not the page that shows it. Rules 1 to 4, 10 and 12 are proved. So are parts of rules 5, 9 and 13, as below. Rules 6, 7, 8, 11 and 14 rest on tests.
 
 **The bells**
 - For any hedges and eyes, and on every day without end, an islander has rung exactly when rule 1 says, going only by the bells of earlier evenings. So a schedule's "never" means never.
@@ -141,6 +143,7 @@ A world or an islander has to belong to the island that it's used with, the gard
 - After each event of every page test, the ground and the rumor being played are the puzzle's own, and your own island is the one that's saved.
 - Two tabs that change your own island stay the same, and Undo and Redo go through every kind of change to it (own_island.tests).
 - Which hedges a puzzle opens with, as three tabs change, reload and close, agrees with a plain model (kept_hedges.tests).
+- Back and Forward open each island afresh with the tab's latest hedges, on random walks through Chromium's history, with its back/forward cache on (test/history.mjs).
 - The gardener agrees with a plain model that tries every layout, at each step from seven starts, with and without crosses, on every level, on six generated puzzles and gifts, and on drawn puzzles (rules/gardener.tests).
 - The gardener's answers and marks, what clears them, and that they're in view together on a phone (views/gardener.tests). What's there for a screen reader hasn't been tried with a real one.
 - Hedges, crosses, Undo, Redo and the bells agree with a plain model in random play (pencil.tests), and any stroke treats crosses as it would rocks (rules/stroke.tests).
@@ -157,5 +160,7 @@ A world or an islander has to belong to the island that it's used with, the gard
 | rules/ | Plain functions and their claims. Start with forecast.stet. fewest.stet finds par and the best layouts, and gardener.stet advises. sketch.stet keeps the crosses. chains.stet, chain_proof.stet and the lemmas' files are only for proofs. |
 | state/ | The page's vars, and what changes them. |
 | views/ | The HTML and SVG, each with its styles, and the page tests. |
+
+The scripts in test/ drive the built page in Chromium, for what a page test can't set up. To run one alone, use `stet build`, and then `SITE=site/tmp/site test/history.mjs`.
 
 It uses Stet's look, icons, dialog, tabs, toasts, tooltips, shortcuts and undo. It leaves out extra/data_table, since the bell chart is a timeline whose headings pick an evening, and has nothing to sort, filter or turn into cards.

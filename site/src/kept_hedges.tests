@@ -55,6 +55,15 @@ test "a tab that slept through a change opens the puzzle with it, and keeps othe
   expect has_only(tab, "Ada from Bo")
 }
 
+test "Back finds the hedges that another page of this tab saved, unheard" {
+  tab = open_tab("/?island=1")
+  toggle(tab, "Bo from Ada")
+  tab.click("Next puzzle")
+  tab.store(:tab, "drafts", `{"1":[{"viewer":1,"hidden":0}]}`, is_heard: false)
+  tab.back()
+  expect has_only(tab, "Ada from Bo")
+}
+
 test "hedges that can't be read cost no other puzzle's, and opening doesn't overwrite them" {
   tab = open_tab("/?island=1")
   toggle(tab, "Bo from Ada")

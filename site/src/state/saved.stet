@@ -78,6 +78,8 @@ pub fn catch_up() {
 }
 
 pub fn draft_for(place: Place) -> List<Plot> {
+  // Another page of this tab may have saved some, while this one was in the browser's cache.
+  @drafts.read_again()
   @drafts.value.get(place.slug()) else latest_hedges(place.slug()) else []
 }
 

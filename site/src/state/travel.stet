@@ -1,4 +1,5 @@
 // Going from one island to another. The address decides, so Back and shared links work.
+import browser
 import router
 import widgets/toasts
 
@@ -18,8 +19,17 @@ fn destination() -> Place {
   Place.read(@slug else "") else :level((saved.awards.find(:unsolved) else 0) + 1)
 }
 
+// How many times Back or Forward has led to this page. That may leave the slug as it was, and the
+// browser may even bring the page back from its cache, with all its vars.
+pub var returns = 0
+
+task count_returns {
+  window.on_popstate(_ => @returns += 1)
+  window.on_pageshow(event => if event.persisted { @returns += 1 })
+}
+
 task follow_address {
-  restart on @slug
+  restart on @slug, @returns
 
   arrive(destination())
   if Place.read(@slug else "") is not none { return }

@@ -42,7 +42,9 @@ view Challenge(puzzle: Puzzle) {
   if puzzle.worlds.size > 1 { <Rumors puzzle={puzzle}><BellChart/></Rumors> } else { <BellChart/> }
   <Controls/>
   if travel.here.as_level() is some(level) and not game.is_won {
-    <details key={level.title}><summary>"Need a hint?"</summary><p>{level.hint}</p></details>
+    <details key={(level.title, travel.returns)}>
+      <summary>"Need a hint?"</summary><p>{level.hint}</p>
+    </details>
   }
 }
 

@@ -8,6 +8,12 @@ import ./atlas { Atlas }
 pub view TopBar() {
   var shows_atlas = false
 
+  task close_atlas {
+    restart on travel.returns
+
+    @shows_atlas = false
+  }
+
   <header class="top-bar">
     <h1><img src="icon.svg" alt=""/>"Hedges and Blue Eyes"</h1>
     <nav aria-label="Islands">
