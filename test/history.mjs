@@ -43,6 +43,20 @@ test("Back brings no cross, answer, pencil or step to undo", () => withBrowser(a
   assert.deepEqual(await shown(tab), opened(["Eli from Ada"]))
 }))
 
+test("Back and Forward keep the hedges across a visit to another site", () => withBrowser(async browser => {
+  const tab = await browser.openTab()
+  await tab.visit(18)
+  await toggle(tab, "Eli from Ada")
+  await tab.visitAnotherSite()
+  await tab.visit(18)
+  await toggle(tab, "Ada from Bo")
+  await tab.go(-2)
+  assert.equal(await tally(tab), "2 hedges")
+  await toggle(tab, "Ada from Cy")
+  await tab.go(2)
+  assert.equal(await tally(tab), "3 hedges")
+}))
+
 // Two addresses name level 1, so that some steps of the history stay on the same island.
 const addresses = ["1", "1&from=a-friend", "2", "calm-7", "own"]
 
@@ -76,11 +90,11 @@ for (const seed of [1, 2, 3]) {
       latest.set(await islandIn(tab), (await shown(tab)).hedges)
       const page = await tab.run(() => window.mark ??= performance.timeOrigin)
 
-      // The first entry is the blank page that the tab began with.
       const { currentIndex, entries } = await tab.send("Page.getNavigationHistory")
-      const jumps = [-2, -1, -1, 1, 2].filter(by => currentIndex + by > 0 && entries[currentIndex + by])
-      const way = random.pick(["address bar", "link", ...jumps])
-      if (way === "address bar") {
+      const jumps = [-3, -2, -1, 1, 2].filter(by => entries[currentIndex + by]?.url.startsWith(browser.origin))
+      const way = random.pick(["address bar", "another site", "link", ...jumps])
+      if (way === "address bar" || way === "another site") {
+        if (way === "another site") await tab.visitAnotherSite()
         await tab.visit(random.pick(addresses))
       } else if (way === "link") {
         const address = await tab.run(() => location.search)

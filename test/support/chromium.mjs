@@ -129,6 +129,13 @@ class Tab {
   // Loads an island, as the address bar does.
   visit(island) { return this.#load("Page.navigate", { url: `${this.origin}/?island=${island}` }) }
 
+  // The same server under another name is another site, which Chromium gives another process.
+  async visitAnotherSite() {
+    const url = `${this.origin.replace("127.0.0.1", "localhost")}/icon.svg`
+    await this.send("Page.navigate", { url })
+    await until(url, () => this.run(url => location.href === url, url))
+  }
+
   reload() { return this.#load("Page.reload") }
 
   // Goes Forward by this many steps, or Back if it's negative.
