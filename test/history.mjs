@@ -66,9 +66,12 @@ const plots = ["Ada from Bo", "Cy from Bo", "Ada from Cy", "Bo from Cy"]
 const islandIn = tab => tab.run(() => new URLSearchParams(location.search).get("island"))
 
 // Leaves something of each kind that opening an island has to clear.
-async function play(tab, random) {
-  await toggle(tab, random.pick(plots), random.pick(plots), random.pick(plots))
-  if (random.pick([true, false])) await tab.pressEnterIn(labeled("Undo"))
+async function play(tab, random, changesHedges = true) {
+  if (changesHedges) {
+    await toggle(tab, random.pick(plots), random.pick(plots), random.pick(plots))
+    await tab.pressEnterIn(labeled("Undo"))
+  }
+
   if (await islandIn(tab) !== "own") {
     await tab.pressEnterIn("#ask")
     await tab.pressEnterIn(labeled("Pencil"))
@@ -79,14 +82,14 @@ async function play(tab, random) {
   await tab.pressEnterIn(".islander")
 }
 
-for (const seed of [1, 2, 3]) {
-  const title = `any way through the history opens each island afresh, with its latest hedges (${seed})`
-  test(title, () => withBrowser(async browser => {
+function walk(seed) {
+  return withBrowser(async browser => {
     const tab = await browser.openTab(), random = new Random(seed), latest = new Map()
     let returnsFromCache = 0
     await tab.visit(1)
-    for (let step = 0; step < 20; step++) {
-      await play(tab, random)
+    for (let step = 0; step < 30; step++) {
+      // A change drops the other pages from the cache, so some steps make none.
+      await play(tab, random, random.pick([true, false]))
       latest.set(await islandIn(tab), (await shown(tab)).hedges)
       const page = await tab.run(() => window.mark ??= performance.timeOrigin)
 
@@ -111,12 +114,15 @@ for (const seed of [1, 2, 3]) {
       }
 
       const hedges = latest.get(await islandIn(tab)) ?? []
-      assert.deepEqual(await shown(tab), opened(hedges), `step ${step}, by ${way}`)
+      assert.deepEqual(await shown(tab), opened(hedges), `seed ${seed}, step ${step}, by ${way}`)
     }
 
-    assert.ok(returnsFromCache > 0, "no page came back from the cache")
-  }))
+    assert.ok(returnsFromCache > 0, `seed ${seed} brought no page back from the cache`)
+  })
 }
+
+test("any way through the history opens each island afresh, with its latest hedges", () =>
+  Promise.all([1, 2, 3].map(walk)))
 
 test("Back to another address of the same island opens it afresh", () =>
   withBrowser(async browser => {
@@ -144,15 +150,19 @@ test("after Back, the page reads just as it does after a reload", () => withBrow
   assert.equal(afterBack, await words())
 }))
 
+const refuseSaves = () => { Storage.prototype.setItem = () => { throw new DOMException("full") } }
+
 test("Back keeps hedges that the browser wouldn't save", () => withBrowser(async browser => {
   const tab = await browser.openTab()
   await tab.visit(1)
   await toggle(tab, "Bo from Ada")
-  await tab.run(() => { Storage.prototype.setItem = () => { throw new DOMException("full") } })
+  await tab.run(refuseSaves)
   await toggle(tab, "Cy from Ada")
   await tab.click(labeled("Next puzzle"))
   await toggle(tab, "Ada from Bo")
   await tab.visit(3)
+  await tab.run(refuseSaves)
+  await toggle(tab, "Bo from Ada")
   await tab.go(-1)
   assert.deepEqual((await shown(tab)).hedges, ["Ada from Bo"])
   await tab.go(-1)

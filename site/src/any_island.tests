@@ -86,8 +86,6 @@ fn expect_bells(tab: BrowserTab, scene: Scene) {
 
 fn expect_every_day(island: Island, world: World, viewer: Islander) {
   tab = open_tab("/")
-
-  // A muted page needs no Web Audio, so it stays in the simulated browser, which is quicker.
   tab.click("Mute the bells")
   tab.store(:local, "design", "{island.population + 8 * world}")
   tab.visit("/?island=own")

@@ -8,8 +8,7 @@ import ./rules/puzzle { Puzzle }
 // Plants or cuts a hedge by the keyboard, as in `toggle(tab, "Bo from Ada")`.
 pub fn toggle(tab: BrowserTab, hides: Str) { tab.press_in("Hide {hides}", "enter") }
 
-// Opens an island and plants some hedges. It's muted, so it stays in the quicker, simulated
-// browser.
+// Opens an island, muted, and plants some hedges.
 pub fn open_with(slug: Str, hedges: [Text]) -> BrowserTab {
   tab = open_tab("/?island={slug}")
   if tab.attribute("Mute the bells", "aria-pressed") != "true" { tab.click("Mute the bells") }

@@ -1,4 +1,5 @@
 // What the browser keeps for the player.
+import browser
 import json
 import storage
 import widgets/toasts
@@ -17,6 +18,10 @@ live helped_record_slot = storage.slot("helped_record", Record {})
 
 // The hedges of the puzzles that this tab has changed, so that two tabs can try different ones.
 live drafts = storage.slot("drafts", Map<Text, List<Plot>>(), area: :tab)
+
+// A page in Chromium's back/forward cache may keep an old copy of the tab's storage, even through a
+// reload. Any message here drops such a page from the cache, so that Back loads it afresh.
+var cached_pages = BroadcastChannel("hedges")
 
 // This is false while saves of hedges are failing, so that the player is told just once.
 var is_saving = true
@@ -85,6 +90,7 @@ pub fn draft_for(place: Place) -> List<Plot> {
 
 pub fn keep_draft(place: Place, planted: List<Plot>) {
   @drafts.change(it => it[place.slug()] = planted)
+  if not @drafts.has_failed { @cached_pages.post_message(none) }
   keep_latest_hedges(place.slug(), planted)
   catch_up()
 }

@@ -111,8 +111,6 @@ test "asking why goes to the earlier of the wanted evening and the real one" {
 
 fn play(slug: Str, hedges: [Text]) -> BrowserTab {
   tab = open_tab("/?island={slug}", browser: hedges.join(", "))
-
-  // A muted page stays in the simulated browser, which is quicker.
   tab.click("Mute the bells")
   for hides in hedges { toggle(tab, hides) }
   tab.click("Never")
