@@ -118,6 +118,8 @@ class Tab {
     return this.send("Emulation.setDeviceMetricsOverride", metrics)
   }
 
+  addTouchScreen() { return this.send("Emulation.setTouchEmulationEnabled", { enabled: true }) }
+
   async #load(method, params) {
     const before = await this.run(() => performance.timeOrigin)
     await this.send(method, params)
@@ -179,6 +181,15 @@ class Tab {
       await this.send("Input.dispatchMouseEvent", { type, x, y, button: "left", clickCount: 1 })
     }
 
+    await this.settle()
+  }
+
+  // A fingertip is wide, so Chromium may send its events to something nearby.
+  async tapAt({ x, y }) {
+    const touchPoints = [{ x, y, radiusX: 10, radiusY: 10 }]
+    await this.send("Input.dispatchTouchEvent", { type: "touchStart", touchPoints })
+    await this.settle()
+    await this.send("Input.dispatchTouchEvent", { type: "touchEnd", touchPoints: [] })
     await this.settle()
   }
 
