@@ -52,9 +52,10 @@ export async function withBrowser(steps, flags = []) {
 
   // Chromium's own sandbox doesn't start for root.
   const sandbox = process.getuid() === 0 ? ["--no-sandbox"] : []
+  const usual = ["--headless", "--remote-debugging-pipe", "--force-prefers-reduced-motion"]
   const child = spawn(
     process.env.CHROME_PATH ?? "chromium",
-    ["--headless", "--remote-debugging-pipe", `--user-data-dir=${profile}`, ...sandbox, ...flags],
+    [...usual, `--user-data-dir=${profile}`, ...sandbox, ...flags],
     { stdio: ["ignore", "ignore", "ignore", "pipe", "pipe"] },
   )
 
