@@ -15,7 +15,7 @@ Should the gardener ever advise planting on a crossed-out plot? A cross is to be
 
 ## How to play
 
-- **Plant** by drawing across the soil in front of someone, by tapping it, or by dragging from them to the person you want hidden. Do it again to cut. Tab works too, with Enter or Space. On a plot, an islander, the pencil or the gardener's buttons, one press acts once, however long it's held. The other buttons may repeat under a held key. A blocked line of sight is dotted, and has an arrowhead at the person who's hidden.
+- **Plant** by drawing across the soil in front of someone, by tapping it, or by dragging from them to the person you want hidden. Do it again to cut. Tab works too, with Enter or Space, and so does a screen reader's default action. On a plot, an islander, the pencil or the gardener's buttons, one press acts once, however long it's held. The other buttons may repeat under a held key. A blocked line of sight is dotted, and has an arrowhead at the person who's hidden.
 - **Cross out** the plots that you've ruled out, with the Pencil switch beside the scissors, on any island but your own.
 - **Let the days pass** to hear the bells, or pick an evening in the chart. Any hedges that give the wanted bells win, and no more than par earns a star.
 - **Tap an islander** to see the possibilities that they still believe in on each day, and which bell or silence ruled out each of the others. Tap a possibility to step inside it, and ask what the people there would believe, as deep as you like.

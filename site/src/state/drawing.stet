@@ -31,8 +31,17 @@ fn point_of(event: PointerEvent) -> Point {
   }
 }
 
+// Chromium sends an assistive tool's press from the window's corner, where the map never is.
+fn is_from_nowhere(event: PointerEvent) -> Bool { event.client_x == 0.0 and event.client_y == 0.0 }
+
+// Whether no pointer made this click. One that did has already acted, as it was let go.
+pub fn is_activation(click: PointerEvent) -> Bool {
+  click.click_count == 0 or is_from_nowhere(click)
+}
+
 pub fn press(event: PointerEvent) {
-  if event.button != 0 or (@current is not none and event.id != @pointer_id) { return }
+  if event.button != 0 or is_from_nowhere(event) { return }
+  if @current is not none and event.id != @pointer_id { return }
   @pointer_id = event.id
   @current = Stroke(game.garden.ground, point_of(event))
 }

@@ -68,7 +68,7 @@ view PlotControl(plot: Plot) {
     aria-checked={@growth is :hedge | :old_hedge}
     aria-describedby={description_ids(@is_crossed, advice.step?.plot == plot)}
     aria-disabled={@is_off_limits or @growth is :rocks | :old_hedge}
-    on.click={if event.click_count == 0 { drawing.tap(plot) }}
+    on.click={if drawing.is_activation(event) { drawing.tap(plot) }}
     on.keydown.enter={if not event.repeat { drawing.tap(plot) }}
     on.keydown.space.prevent={if not event.repeat { drawing.tap(plot) }}
     on.focus={drawing.aim_at(plot)}
@@ -98,7 +98,7 @@ view Resident(who: Islander) {
     aria-label="{name_of(who)}, {@eyes.name} eyes"
     aria-describedby={if advice.viewer == who { "gardener-viewer" }}
     transform="translate({spot(game.population, who).svg()})"
-    on.click={if event.click_count == 0 { mind.choose(who) }}
+    on.click={if drawing.is_activation(event) { mind.choose(who) }}
     on.keydown.enter={if not event.repeat { mind.choose(who) }}
     on.keydown.space.prevent={if not event.repeat { mind.choose(who) }}
   >
