@@ -76,12 +76,13 @@ If the browser won't save that a puzzle is helped, you still get the answer, and
 12. No plot ever has both a hedge and a cross.
 13. Crosses never change the bells that your hedges give, or whether they win.
 14. Back and Forward never lose a hedge that you planted.
+15. One click, tap, key or activation on the map acts once, on the thing that you chose.
 
 **A hedge works one way.** It blocks the view of the islander behind it, who can still be seen, and it takes two to block both ways. A search of every two-way layout for up to six islanders found only the classic schedule or total silence, so two-way hedges would leave no puzzle.
 
 ## What's proved
 
-The proofs cover the game's logic, and not the page that shows it. Rules 1 to 4, 10 and 12 are proved. So are parts of rules 5, 9 and 13, as below. Rules 6, 7, 8, 11 and 14 rest on tests.
+The proofs cover the game's logic, and not the page that shows it. Rules 1 to 4, 10 and 12 are proved. So are parts of rules 5, 9 and 13, as below. Rules 6, 7, 8, 11, 14 and 15 rest on tests.
 
 **The bells**
 - For any hedges and eyes, and on every day without end, an islander has rung exactly when rule 1 says, going only by the bells of earlier evenings. So a schedule's "never" means never.
@@ -150,6 +151,7 @@ A world or an islander has to belong to the island that it's used with, the gard
 - The pencil's switch, its captions, and that crosses go when you leave (views/crosses.tests). What's there for a screen reader hasn't been tried with a real one. The colors of a cross and of the switch were only looked at.
 - Rule 11, with tabs that slept through a save, with full storage, and with three tabs against a plain model (help.tests).
 - A held Enter or Space acts once on every plot and islander of two levels (views/map.tests), and on the pencil and the gardener's buttons.
+- A click, a tap, or the default action in Chromium's accessibility tree does just what Enter does, on every plot and islander of four levels, with the pencil off and on (test/activation.mjs).
 - Which notes are played on each evening, in a rumor or a daydream too, and that none starts while muted (state/chimes.tests). One that's already sounding fades out. Of the Web Audio that makes a note, only that it raises no error is tested.
 - The rest of the page: the verdict, the other wording, strokes by mouse and finger, the keyboard, undo, saving, several tabs that win at once, and narrow screens. One test plays the whole game. The hints aren't tested, and nor are the lessons but the second.
 

@@ -25,6 +25,8 @@ pub view IslandMap() {
     on.pointerdown={drawing.press(event)}
     on.pointermove={drawing.move(event)}
     on.pointerup={drawing.release(event)}
+    // A tap has acted by now, so no click may follow it into whatever it has opened.
+    on.touchend.prevent={}
     on.pointercancel={drawing.cancel()}
     on.pointerleave={drawing.aim_at(none)}
   >
