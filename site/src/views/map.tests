@@ -1,7 +1,7 @@
 import random
 import test_tabs { BrowserTab, css, open_blank_tab, open_tab, wait }
 
-import ../playing { count_hedges, draw, hold, is_hedged, move_to, toggle }
+import ../playing { count_crosses, count_hedges, draw, hold, is_hedged, move_to, toggle }
 import ../rules/layout { Point, bearing, on_plot }
 
 with test_tabs
@@ -136,6 +136,54 @@ test "a tap opens an islander's beliefs just where they light up" {
       tab.press("escape")
     }
   }
+}
+
+test "a tap high on the yews is theirs, though the next plot's middle is nearer" {
+  is_finger = each(false, true)
+  tab = open_blank_tab()
+  if is_finger { tab.add_touch_screen() }
+  if is_finger { tab.resize(390, 844) } else { tab.resize(1366, 768) }
+  tab.visit("/?island=20")
+
+  // The upper yew is 41 high, and its tip is 28 above where it stands.
+  upper = on_plot(6, Plot { viewer: 1, hidden: 5 }, 0.33)
+  on_yew = Point { x: upper.x, y: upper.y - 28.0 + 41.0 / 3.0 }
+  tap_at(tab, on_yew, is_finger)
+  expect tab.is_visible("The old yews can’t be cut.")
+  expect tab.texts(css(".tally strong")) == ["0 hedges"]
+  expect tab.texts(css(".caption")) == ["These old yews hide Fay from Bo, and can’t be cut."]
+
+  tab.click("Pencil")
+  tap_at(tab, on_yew, is_finger)
+  expect count_crosses(tab) == 0
+  tab.click("Pencil")
+  tap_at(tab, on_plot(6, Plot { viewer: 1, hidden: 0 }, 0.0), is_finger)
+  expect is_hedged(tab, "Ada from Bo") and tab.texts(css(".tally strong")) == ["1 hedge"]
+}
+
+fn tap_at(tab: BrowserTab, point: Point, is_finger: Bool) {
+  if is_finger {
+    tab.finger_down(css("#map"), point.x, point.y)
+    tab.finger_up()
+  } else {
+    draw(tab, [point])
+  }
+}
+
+const hedge_tip = on_plot(6, Plot { viewer: 0, hidden: 2 }, -0.58)
+
+test "a click on the tip of a hedge cuts it" {
+  tab = open_tab("/?island=18")
+  toggle(tab, "Cy from Ada")
+  draw(tab, [hedge_tip])
+  expect tab.texts(css(".tally strong")) == ["0 hedges"]
+}
+
+test "a stroke from the tip of a hedge still goes by the plots' middles" {
+  tab = open_tab("/?island=18")
+  toggle(tab, "Cy from Ada")
+  draw(tab, [hedge_tip, on_plot(6, Plot { viewer: 0, hidden: 1 }, -0.3)])
+  expect is_hedged(tab, "Bo from Ada") and is_hedged(tab, "Cy from Ada")
 }
 
 test "a tap that slides onto the next plot doesn't show a hedge there" {
