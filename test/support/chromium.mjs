@@ -174,7 +174,36 @@ class Tab {
     }, selector)
   }
 
+  // The pixels that show where an element is, by rows. Each is a color such as 0xff0000.
+  async pictureOf(selector) {
+    await this.middleOf(selector)
+    await this.settle()
+    const { data } = await this.send("Page.captureScreenshot")
+    return this.run(async (selector, png) => {
+      const box = document.querySelector(selector).getBoundingClientRect()
+      const [left, top, width, height] = [box.x, box.y, box.width, box.height].map(Math.round)
+      const bytes = Uint8Array.from(atob(png), it => it.charCodeAt(0))
+      const pen = new OffscreenCanvas(width, height).getContext("2d")
+      pen.drawImage(await createImageBitmap(new Blob([bytes])), -left, -top)
+      const words = new DataView(pen.getImageData(0, 0, width, height).data.buffer)
+      const colors = Array.from({ length: width * height }, (_, i) => words.getUint32(4 * i) >>> 8)
+      return { left, top, width, colors }
+    }, selector, data)
+  }
+
+  // Returns a function that takes the styles away again.
+  async addStyles(css) {
+    const add = css => { document.head.appendChild(document.createElement("style")).append(css) }
+    await this.run(add, css)
+    return () => this.run(() => document.head.lastElementChild.remove())
+  }
+
   async click(selector) { await this.clickAt(await this.middleOf(selector)) }
+
+  async hoverAt({ x, y }) {
+    await this.send("Input.dispatchMouseEvent", { type: "mouseMoved", x, y })
+    await this.settle()
+  }
 
   async clickAt({ x, y }) {
     await this.send("Input.dispatchMouseEvent", { type: "mouseMoved", x, y })
