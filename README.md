@@ -16,6 +16,7 @@ Should the gardener ever advise planting on a crossed-out plot? A cross is to be
 ## How to play
 
 - **Plant** by drawing across the soil in front of someone, by tapping it, or by dragging from them to the person you want hidden. Do it again to cut. Tab works too, with Enter or Space, and so does a screen reader's default action. On a plot, an islander, the pencil or the gardener's buttons, one press acts once, however long it's held. The other buttons may repeat under a held key. A blocked line of sight is dotted, and has an arrowhead at the person who's hidden.
+- **A tap** on a hedge, yews, rocks or a cross is for the plot whose drawing is on top there, and so are the highlight and the caption. Elsewhere it's for the nearest plot within reach. A stroke goes by the plots' middles.
 - **Cross out** the plots that you've ruled out, with the Pencil switch beside the scissors, on any island but your own.
 - **Let the days pass** to hear the bells, or pick an evening in the chart. Any hedges that give the wanted bells win, and no more than par earns a star.
 - **Tap an islander** to see the possibilities that they still believe in on each day, and which bell or silence ruled out each of the others. Tap a possibility to step inside it, and ask what the people there would believe, as deep as you like.
@@ -152,6 +153,7 @@ A world or an islander has to belong to the island that it's used with, the gard
 - Rule 11, with tabs that slept through a save, with full storage, and with three tabs against a plain model (help.tests).
 - A held Enter or Space acts once on every plot and islander of two levels (views/map.tests), and on the pencil and the gardener's buttons.
 - A click, a tap, or the default action in Chromium's accessibility tree does just what Enter does, on every plot and islander of four levels, with the pencil off and on (test/activation.mjs).
+- A tap, with its highlight, caption and focus, is for the plot that's drawn there. That's tried at the middle and the far ends of every plot of four levels, going by a picture of the map (test/taps.mjs).
 - Which notes are played on each evening, in a rumor or a daydream too, and that none starts while muted (state/chimes.tests). One that's already sounding fades out. Of the Web Audio that makes a note, only that it raises no error is tested.
 - The rest of the page: the verdict, the other wording, strokes by mouse and finger, the keyboard, undo, saving, several tabs that win at once, and narrow screens. One test plays the whole game. The hints aren't tested, and nor are the lessons but the second.
 

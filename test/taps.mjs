@@ -74,7 +74,7 @@ function tapEverywhere({ island, size, isFinger, isPencilOn }) {
 
     for (const [i, hides] of plots.entries()) {
       for (const point of [middles[i], ...outskirts(pixels[i], middles.toSpliced(i, 1), 3)]) {
-        const where = `${hides}, at ${point.x}, ${point.y}`
+        const where = `${hides} on level ${island}, at ${point.x}, ${point.y}`
         if (isFinger) {
           await tab.tapAt(point)
         } else {
@@ -96,12 +96,9 @@ function tapEverywhere({ island, size, isFinger, isPencilOn }) {
 }
 
 // On level 19 a yew reaches into the circle round Ada. Level 3 has wider plots, and gaps between.
-for (const scene of [
+test("a tap or a click is for the plot that's drawn there", () => Promise.all([
   { island: 20, size: [390, 844], isFinger: true },
   { island: 19, size: [1366, 768] },
   { island: 7, size: [1024, 700], isFinger: true, isPencilOn: true },
   { island: 3, size: [1366, 768], isPencilOn: true },
-]) {
-  const title = `a ${scene.isFinger ? "tap" : "click"} on level ${scene.island} is for the plot drawn there`
-  test(title, () => tapEverywhere(scene))
-}
+].map(tapEverywhere)))

@@ -63,6 +63,19 @@ pub fn on_plot(population: Population, plot: Plot, along: F64) -> Point {
   spot(population, plot.viewer).toward(angle, hedge_distance)
 }
 
+// A cross is on the plot's far edge, which leaves an arrowhead's tip in view.
+pub fn cross_spot(population: Population, plot: Plot) -> Point {
+  on_plot(population, plot, 0.0).toward(heading(population, plot), 7.0)
+}
+
+// Its four arms run 11 across and 11 up or down, and are 12 thick.
+pub fn is_on_cross(population: Population, plot: Plot, point: Point) -> Bool {
+  middle = cross_spot(population, plot)
+  (x, y) = ((point.x - middle.x).abs(), (point.y - middle.y).abs())
+  along_arm = min((x + y) / 2.0, 11.0)
+  (x - along_arm).hypot(y - along_arm) <= 6.0
+}
+
 // The nearest plot, if any is within reach and the point isn't on an islander.
 pub fn plot_at(population: Population, point: Point) -> Plot? {
   if islander_at(population, point) is not none { return none }

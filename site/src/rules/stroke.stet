@@ -16,11 +16,13 @@ pub type Stroke {
   pub readonly trail: List<Point>,
   // The islander on whom it began. Then it touches only their plots.
   pub readonly owner: Islander?,
+  // The plot that it's for if it turns out to be a tap.
+  aim: Plot?,
   touched: List<Plot> = [],
 }
 
-pub fn Stroke.new(take ground: Ground, start: Point) -> Stroke {
-  var stroke = Stroke { owner: islander_at(ground.population, start), ground, trail: [start] }
+pub fn Stroke.new(take ground: Ground, start: Point, aim: Plot?) -> Stroke {
+  var stroke = Stroke { owner: islander_at(ground.population, start), ground, trail: [start], aim }
   stroke.touch(start)
   stroke
 }
@@ -47,7 +49,7 @@ pub fn Stroke.is_tap(self) -> Bool {
 }
 
 pub fn Stroke.tapped_plot(self) -> Plot? {
-  if @is_tap() { plot_at(@ground.population, @trail[0]) } else { none }
+  if @is_tap() { @aim } else { none }
 }
 
 fn Stroke.plots(self) -> List<Plot> {

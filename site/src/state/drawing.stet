@@ -1,9 +1,10 @@
 // The pointer on the map, and whether it's the pencil.
 import ../rules/island { Plot }
-import ../rules/layout { Point, map_size, plot_at }
+import ../rules/layout { Point, islander_at, map_size }
 import ../rules/stroke { Stroke }
 import ./game
 import ./mind
+import ./picking
 
 var current: Stroke? = none
 
@@ -43,14 +44,18 @@ pub fn press(event: PointerEvent) {
   if event.button != 0 or is_from_nowhere(event) { return }
   if @current is not none and event.id != @pointer_id { return }
   @pointer_id = event.id
-  @current = Stroke(game.garden.ground, point_of(event))
+  point = point_of(event)
+  plot = picking.plot_under(event, point)
+  @current = Stroke(game.garden.ground, point, plot)
+  picking.focus(plot, islander_at(game.population, point))
+  aim_at(plot)
 }
 
 pub fn move(event: PointerEvent) {
   if edit @current is some(it) {
     if event.id == @pointer_id { it.extend(point_of(event)) }
   } else {
-    aim_at(plot_at(game.population, point_of(event)))
+    aim_at(picking.plot_under(event, point_of(event)))
   }
 }
 
@@ -65,10 +70,10 @@ pub fn release(event: PointerEvent) {
     }
 
     aim_at(none)
-  } else if finished.owner is some(who) {
-    mind.choose(who)
   } else if finished.tapped_plot() is some(plot) {
     tap(plot)
+  } else if finished.owner is some(who) {
+    mind.choose(who)
   }
 }
 

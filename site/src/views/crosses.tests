@@ -4,7 +4,7 @@ import ../playing {
   charted, count_crosses, count_hedges, draw, hold, is_crossed, is_hedged, let_days_pass, move_to,
   open_with, toggle, toggle_crosses,
 }
-import ../rules/layout { Point, spot }
+import ../rules/layout { Point, on_plot, spot }
 
 with test_tabs
 

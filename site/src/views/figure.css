@@ -8,7 +8,8 @@ text { text-anchor: middle; font-size: 20px; font-weight: 700; fill: var(--ink) 
 .blue .iris { fill: #1e96f5 }
 .brown .iris { fill: var(--brown) }
 
-.tag { fill: #e7e4dc; stroke: white; stroke-width: 2.5 }
+/* A tag can lie over the tip of a yew, and then takes the tap. */
+.tag { fill: #e7e4dc; stroke: white; stroke-width: 2.5; pointer-events: auto }
 .tag.blue { fill: var(--blue) }
 .tag.brown { fill: var(--brown) }
 .name.brown { fill: white }

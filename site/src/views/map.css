@@ -16,10 +16,10 @@ svg {
 .plot.aimed { --halo: #fff9 }
 .plot:focus-visible { --halo: white }
 
-/* An islander lights up just where a tap counts as theirs. */
+/* An islander lights up just where a tap counts as theirs, so not over the tip of a yew. */
 .islander { pointer-events: none }
 .spotlight { fill: transparent; stroke-width: 4; transition: fill 150ms; pointer-events: fill }
-.islander:hover .spotlight { fill: #fff5 }
+:where(svg:not(.aiming)) .islander:hover .spotlight { fill: #fff5 }
 .islander[aria-pressed=true] .spotlight { fill: #fff7c4cc }
 .islander:focus-visible .spotlight { stroke: white }
 

@@ -8,6 +8,7 @@ import ../state/days
 import ../state/drawing
 import ../state/game
 import ../state/mind
+import ../state/picking
 import ./bell { HasRung, Ringing, Wanted }
 import ./crosses { Crosses }
 import ./figure { Figure }
@@ -25,10 +26,13 @@ pub view IslandMap() {
     on.pointerdown={drawing.press(event)}
     on.pointermove={drawing.move(event)}
     on.pointerup={drawing.release(event)}
+    // The press has moved the focus, which the browser might give to a neighbor.
+    on.mousedown.prevent={}
     // A tap has acted by now, so no click may follow it into whatever it has opened.
     on.touchend.prevent={}
     on.pointercancel={drawing.cancel()}
-    on.pointerleave={drawing.aim_at(none)}
+    // A finger or a pen leaves as it lifts, when its caption has yet to be read.
+    on.pointerleave={if not (event.touch or event.pen) { drawing.aim_at(none) }}
   >
     <Scenery population={game.population}/>
     <SightLines island={drawing.preview.garden.island()} aim={drawing.aim} viewer={mind.chosen}/>
@@ -62,6 +66,7 @@ view PlotControl(plot: Plot) {
   live is_off_limits = if drawing.is_pencil_on { @growth == :hedge } else { @is_crossed }
 
   <g
+    id={picking.plot_id(plot)}
     class="plot"
     class.aimed={drawing.aim == plot}
     role="checkbox"
@@ -92,6 +97,7 @@ view Resident(who: Islander) {
   live outward = speech_offset(game.population, who)
 
   <g
+    id={picking.islander_id(who)}
     class="islander"
     class.marked={advice.viewer == who}
     role="button"

@@ -170,6 +170,15 @@ fn tap_at(tab: BrowserTab, point: Point, is_finger: Bool) {
   }
 }
 
+test "where a yew reaches under Ada's name, a click is for whichever shows" {
+  tab = open_tab("/?island=10")
+  x = on_plot(6, Plot { viewer: 0, hidden: 3 }, -0.33).x
+  draw(tab, [Point { x, y: spot(6, 0).y + 64.0 }])
+  expect tab.is_visible("The old yews can’t be cut.") and tab.count(css(".notebook")) == 0
+  draw(tab, [Point { x, y: spot(6, 0).y + 60.0 }])
+  expect tab.is_visible("What Ada believes")
+}
+
 const hedge_tip = on_plot(6, Plot { viewer: 0, hidden: 2 }, -0.58)
 
 test "a click on the tip of a hedge cuts it" {
