@@ -119,6 +119,9 @@ class Tab {
     return this.send("Emulation.setDeviceMetricsOverride", metrics)
   }
 
+  // This is the size in the browser's settings, which is 16 unless someone has changed it.
+  setFontSize(standard) { return this.send("Page.setFontSizes", { fontSizes: { standard } }) }
+
   addTouchScreen() { return this.send("Emulation.setTouchEmulationEnabled", { enabled: true }) }
 
   async #load(method, params) {
