@@ -63,11 +63,13 @@ main {
   padding: 0 1rem .5rem;
 }
 
-@media (width < 1180px) {
+/* The panels grow with the browser's font size, so the widths at which they move aside do too. */
+@media (width < 73.75rem) {
   main { grid-template-columns: 22rem minmax(0, 1fr) }
 }
 
-@media (width < 760px) {
+/* The goal and the gaps take 25rem, and stay beside the map while that leaves it 360 pixels. */
+@media (width < calc(25rem + 360px)) {
   main { grid-template-columns: minmax(0, 1fr); gap: .5rem; padding-inline: .5rem }
   main:has(.notebook) { padding-bottom: 44dvh }
 }

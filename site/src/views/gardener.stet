@@ -50,7 +50,7 @@ view AskButton() {
     advice.ask()
 
     // At this width notebook.css lays the beliefs over the answers.
-    if Window.matches_media("(width < 1180px)") { mind.close() }
+    if Window.matches_media("(width < 73.75rem)") { mind.close() }
 
     // On a phone, the map and the answers are brought into view together.
     if advice.viewer is not none { Window.scroll_into_view("map") }

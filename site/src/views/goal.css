@@ -18,6 +18,6 @@ summary { padding: 0; font-weight: 400; color: var(--muted-foreground) }
 details p { padding-top: .3rem }
 
 /* On a phone, this keeps the map in view when the days are set going, or the gardener marks it. */
-@media (width < 760px) {
+@media (width < calc(25rem + 360px)) {
   .controls { order: -1 }
 }

@@ -70,7 +70,7 @@ h4 { margin: 0; font: 700 .82rem var(--font-sans) }
 }
 
 /* With no room for a column of its own, it lies over the goal, or on a phone, below the map. */
-@media (width < 1180px) {
+@media (width < 73.75rem) {
   .notebook {
     position: fixed;
     z-index: 1;
@@ -83,6 +83,6 @@ h4 { margin: 0; font: 700 .82rem var(--font-sans) }
   }
 }
 
-@media (width < 760px) {
+@media (width < calc(25rem + 360px)) {
   .notebook { left: 0; width: 100%; height: 43dvh; padding-top: .6rem }
 }

@@ -29,12 +29,12 @@
 
 .sky :global(svg) { color: #ffe08a }
 
-@media (width < 760px) {
+@media (width < calc(25rem + 360px)) {
   .stage { order: -1 }
 }
 
-/* A touch screen's buttons are larger, so on a small map they would cover Ada's bell. */
-@media (width < 760px), (pointer: coarse) and ((width < 870px) or (height < 600px)) {
+/* On a small map the tools would cover Ada's bell, and sooner on a touch screen, where they're larger. */
+@media (width < 47.5rem), (pointer: coarse) and ((width < 54.375rem) or (height < 37.5rem)) {
   .tools { top: calc(100% + .5rem) }
 
   .caption {
@@ -50,4 +50,9 @@
   }
 
   .stage:has(.pencil) .caption { padding-right: 12.2rem }
+}
+
+/* With large text and the goal beside the map, there's no room for the caption next to the tools. */
+@media (calc(25rem + 360px) <= width < 47.5rem) {
+  .stage:has(.tools) .caption { margin-top: calc(var(--control-height) + .75rem); padding: 0 }
 }
