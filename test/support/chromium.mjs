@@ -122,6 +122,16 @@ class Tab {
   // This is the size in the browser's settings, which is 16 unless someone has changed it.
   setFontSize(standard) { return this.send("Page.setFontSizes", { fontSizes: { standard } }) }
 
+  // Turns on a contrast theme, which is "light" or "dark".
+  forceColors(theme) {
+    const features = [
+      { name: "forced-colors", value: "active" },
+      { name: "prefers-color-scheme", value: theme },
+    ]
+
+    return this.send("Emulation.setEmulatedMedia", { features })
+  }
+
   addTouchScreen() { return this.send("Emulation.setTouchEmulationEnabled", { enabled: true }) }
 
   async #load(method, params) {
