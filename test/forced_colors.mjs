@@ -54,3 +54,52 @@ for (const theme of ["light", "dark"]) {
       assert.deepEqual(await colorsOf(tab, ".legend .mark"), ["gold", "green", "red"])
     }))
 }
+
+// Runs in the page, and marks whatever is painted in a color that means something. It goes by the
+// color and not the class, so it will cover a new view too. A main button is only green for looks.
+function markMeaningful() {
+  const pen = new OffscreenCanvas(1, 1).getContext("2d")
+  const canonical = color => (pen.fillStyle = "black", pen.fillStyle = color, pen.fillStyle)
+  const meaningful = ["--blue", "--brown", "--right", "--wrong", "--gold"]
+    .map(name => canonical(getComputedStyle(document.body).getPropertyValue(name)))
+  for (const element of document.querySelectorAll("main *:not(.primary, svg *), .iris, .tag")) {
+    const { backgroundColor, fill } = getComputedStyle(element)
+    const color = canonical(element.closest("#map") ? fill : backgroundColor)
+    element.toggleAttribute("data-meaningful", meaningful.includes(color))
+  }
+}
+
+// Between them, these show each view that has eye colors or bells.
+const scenes = {
+  "a puzzle's beliefs, with right and wrong bells": async tab => {
+    await tab.visit(18)
+    await toggle(tab, "Eli from Ada")
+    for (const name of ["Never", "Evening 4", "Ada, blue eyes", "Pencil"]) {
+      await tab.pressEnterIn(labeled(name))
+    }
+  },
+  "your own island": async tab => {
+    await tab.visit("own")
+    await tab.pressEnterIn(labeled("Never"))
+  },
+}
+
+for (const [title, setUp] of Object.entries(scenes)) {
+  test(`each color that means something is kept in ${title}`, () => withBrowser(async browser => {
+    const tab = await browser.openTab()
+    await tab.resize(1366, 1000)
+    await setUp(tab)
+    await tab.addStyles("* { transition: none !important }")
+    await tab.run(markMeaningful)
+    const classes = await tab.attributes("[data-meaningful]", "class")
+    const read = async () =>
+      (await colorsOf(tab, "[data-meaningful]")).map((color, i) => `${classes[i]} is ${color}`)
+
+    const usual = await read()
+    for (const color of ["blue", "brown", "green"]) assert.ok(usual.some(it => it.endsWith(color)))
+    for (const theme of ["light", "dark"]) {
+      await tab.forceColors(theme)
+      assert.deepEqual(await read(), usual, theme)
+    }
+  }))
+}
