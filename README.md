@@ -35,7 +35,7 @@ If two tabs save your stars, your sprouts, your own island or one puzzle's hedge
 
 Undo takes back any change to the hedges, or on your own island to the people and their eyes. It forgets its steps when you leave the island, or another tab changes it.
 
-At browser font sizes from 16 to 24 pixels, in a window of at least 1024 × 700, the map is at least 400 pixels wide, and none of its tools covers an islander or a plot. The panels move to make room.
+At browser font sizes from 16 to 24 pixels, in a window of at least 1024 × 700, the map is at least 400 pixels wide, and none of its tools covers an islander or a plot. The panels move to make room. With forced colors, eyes, the marks for bells and a pencil that's on keep their usual colors.
 
 ### The pencil
 
@@ -157,6 +157,7 @@ A world or an islander has to belong to the island that it's used with, the gard
 - A click, a tap, or the default action in Chromium's accessibility tree does just what Enter does, on every plot and islander of four levels, with the pencil off and on (test/activation.mjs).
 - A tap, with its highlight, caption and focus, is for the plot that's drawn there. That's tried at the middle and the far ends of every plot of four levels, going by a picture of the map (test/taps.mjs).
 - The map's width, and that nothing covers it, at each font size from 16 to 24 pixels, in drawn windows, by mouse and by touch (test/large_text.mjs).
+- Eye colors, the marks for bells and the pencil show in Chromium's light and dark forced colors, going by the page's pixels (test/forced_colors.mjs).
 - Which notes are played on each evening, in a rumor or a daydream too, and that none starts while muted (state/chimes.tests). One that's already sounding fades out. Of the Web Audio that makes a note, only that it raises no error is tested.
 - The rest of the page: the verdict, the other wording, strokes by mouse and finger, the keyboard, undo, saving, several tabs that win at once, and narrow screens. One test plays the whole game. The hints aren't tested, and nor are the lessons but the second.
 

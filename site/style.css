@@ -92,6 +92,8 @@ h1, h2, h3 { font-family: var(--serif); letter-spacing: 0 }
 
 .eyes-blue { background: var(--blue); color: var(--ink) }
 .eyes-brown { background: var(--brown); color: white }
+/* These colors are the puzzle itself, so a contrast theme mustn't replace them. */
+.eyes-blue, .eyes-brown { forced-color-adjust: none }
 
 @keyframes pop { from { scale: 0 } 70% { scale: 1.2 } }
 

@@ -38,6 +38,7 @@ td.today { background-color: #3b3f7a17 }
   aspect-ratio: 1;
   margin: auto;
   border-radius: 50%;
+  forced-color-adjust: none;
 }
 
 .wanted { border: 2px dashed #b98409; background: #fff3cf; color: #8a6206 }

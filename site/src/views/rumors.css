@@ -19,6 +19,11 @@
 
 .rumors :global([role=tab][aria-selected=true]) { border-color: var(--night); background: white }
 
+/* A contrast theme gives every tab a dark or bright border, so the selected one needs more. */
+@media (forced-colors: active) {
+  .rumors :global([role=tab][aria-selected=true]) { box-shadow: 0 0 0 3px Highlight }
+}
+
 .title { display: flex; align-items: center; gap: .2rem; font-size: .8rem; font-weight: 700 }
 .right { color: var(--right) }
 .wrong { color: var(--wrong) }

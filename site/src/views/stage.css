@@ -7,6 +7,10 @@
 
 .tools .pencil[aria-checked=true] { border-color: white; background: var(--gold); color: var(--ink) }
 
+@media (forced-colors: active) {
+  .tools .pencil[aria-checked=true] { forced-color-adjust: none; outline-color: CanvasText }
+}
+
 .caption {
   min-height: 3em;
   margin: .5rem 0 0;
