@@ -9,10 +9,6 @@ It's written in Stet, whose pages are experimental. It has been tried only in Ch
     stet test --thorough --scripts
     stet release                       # writes a static site to site/dist
 
-## An open question
-
-Should the gardener ever advise planting on a crossed-out plot? A cross is to be treated everywhere as rocks are, but rule 9 promises a best layout in the fewest changes, and your crosses may rule out every such layout. Today rule 9 wins in just that case: the gardener names the plot, and you have to rub out the cross before it's planted.
-
 ## How to play
 
 - **Plant** by drawing across the soil in front of someone, by tapping it, or by dragging from them to the person you want hidden. Do it again to cut. Tab works too, with Enter or Space, and so does a screen reader's default action. On a plot, an islander, the pencil or the gardener's buttons, one press acts once, however long it's held. The other buttons may repeat under a held key. A blocked line of sight is dotted, and has an arrowhead at the person who's hidden.
@@ -57,7 +53,7 @@ Each press gives one more answer:
 
 The answers stay until the hedges change, or you leave or reload. Asking isn't a change.
 
-Crosses never alter the first answer. Of the nearest best layouts, the gardener aims for those with the fewest crossed-out plots, and leaves those plots for last. So a new step is on a cross only when no other change brings you nearer. The third answer keeps to whoever the second named, even if you've crossed out that plot since. While the step's plot is crossed out, the gardener says so, and "Rub it out" takes the place of "Do it". "Do it" plants or cuts even when the pencil is on.
+Crosses never alter the first answer. Of the nearest best layouts, the gardener aims for those with the fewest crossed-out plots, and leaves those plots for last. So a new step is on a cross only when no other change brings you nearer, and then rule 9 wins over your cross. The third answer keeps to whoever the second named, even if you've crossed out that plot since. While the step's plot is crossed out, the gardener says so, and "Rub it out" takes the place of "Do it". "Do it" plants or cuts even when the pencil is on.
 
 **The third answer costs the star,** and its button says so. The puzzle is then *helped*, for good and in every tab. A helped win in par shows a sprout, which counts as solved but not as a star, and a helped win over par is offered no star. A level that already has its star keeps it, and all help there is free. Nor is there a warning on a puzzle that's already helped. Help goes by a puzzle's link, as its hedges do.
 
@@ -72,7 +68,7 @@ If the browser won't save that a puzzle is helped, you still get the answer, and
 5. No layout wins a puzzle with fewer hedges than its par, and some layout wins with exactly par.
 6. A link to a puzzle that needs planting always opens that same puzzle: its people, eyes, rumors, rocks, yews and wanted bells.
 7. Closing a tab never loses the hedges that you changed last on a puzzle.
-8. Reaching an evening plays the notes of just those who ring on it, and no note starts while muted. One that's already sounding may fade out after Mute.
+8. Reaching an evening plays the notes of just those who ring on it, and none if it's reached while muted. Once an evening's notes have begun, they may go on starting for a quarter of a second after Mute, and then fade out.
 9. From any hedges, following the gardener reaches a best layout in exactly as many changes as the first answer counted, and no fewer would do.
 10. When the gardener says that someone can never ring with a hedge, that's true whatever else you plant.
 11. A helped puzzle never earns a star, and asking never takes away a star that a level has earned. The one exception is help that the browser wouldn't save, as above.
@@ -82,6 +78,17 @@ If the browser won't save that a puzzle is helped, you still get the answer, and
 15. One click, tap, key or activation on the map acts once, on the thing that you chose.
 
 **A hedge works one way.** It blocks the view of the islander behind it, who can still be seen, and it takes two to block both ways. A search of every two-way layout for up to six islanders found only the classic schedule or total silence, so two-way hedges would leave no puzzle.
+
+## Known limits
+
+REVIEWS.md has the steps for each.
+
+- A double click on the gardener's button can take the third answer, and so cost the star, before its warning has been read.
+- The third answer may be to plant on a cross, even when a best layout avoids every cross. That happens when such a layout is farther away, or you crossed out the plot after the second answer.
+- A tab that was left open on a puzzle doesn't show another tab's later hedges, and one change there replaces them.
+- Shrinking your own island loses the hedges of those who go, once you leave it.
+- A double click in All islands can plant a hedge in the puzzle that it opens.
+- Pinching or swiping the map draws on it, and doesn't zoom or scroll.
 
 ## What's proved
 
@@ -158,7 +165,7 @@ A world or an islander has to belong to the island that it's used with, the gard
 - A tap, with its highlight, caption and focus, is for the plot that's drawn there. That's tried at the middle and the far ends of every plot of four levels, going by a picture of the map (test/taps.mjs).
 - The map's width, and that nothing covers it, at each font size from 16 to 24 pixels, in drawn windows, by mouse and by touch (test/large_text.mjs).
 - Eye colors, the marks for bells and the pencil show in Chromium's light and dark forced colors, going by the page's pixels (test/forced_colors.mjs).
-- Which notes are played on each evening, in a rumor or a daydream too, and that none starts while muted (state/chimes.tests). One that's already sounding fades out. Of the Web Audio that makes a note, only that it raises no error is tested.
+- Which notes are played on each evening, in a rumor or a daydream too, and that an evening that's reached while muted plays none (state/chimes.tests). Of the Web Audio that makes a note, only that it raises no error is tested.
 - The rest of the page: the verdict, the other wording, strokes by mouse and finger, the keyboard, undo, saving, several tabs that win at once, and narrow screens. One test plays the whole game. The hints aren't tested, and nor are the lessons but the second.
 
 ## The code
@@ -166,7 +173,7 @@ A world or an islander has to belong to the island that it's used with, the gard
 | In site/src | What it has |
 |-|-|
 | rules/ | Plain functions and their claims. Start with forecast.stet. fewest.stet finds par and the best layouts, and gardener.stet advises. sketch.stet keeps the crosses. chains.stet, chain_proof.stet and the lemmas' files are only for proofs. |
-| state/ | The page's vars, and what changes them. |
+| state/ | The page's vars, and what changes them. picking.stet finds what a tap is for. |
 | views/ | The HTML and SVG, each with its styles, and the page tests. |
 
 The scripts in test/ drive the built page in Chromium, for what a page test can't set up. To run one alone, use `stet build`, and then `SITE=site/tmp/site test/history.mjs`.
