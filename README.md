@@ -165,7 +165,7 @@ A world or an islander has to belong to the island that it's used with, the gard
 - A tap, with its highlight, caption and focus, is for the plot that's drawn there. That's tried at the middle and the far ends of every plot of four levels, going by a picture of the map (test/taps.mjs).
 - The map's width, and that nothing covers it, at each font size from 16 to 24 pixels, in drawn windows, by mouse and by touch (test/large_text.mjs).
 - Eye colors, the marks for bells and the pencil show in Chromium's light and dark forced colors, going by the page's pixels (test/forced_colors.mjs).
-- Which notes are played on each evening, in a rumor or a daydream too, and that an evening that's reached while muted plays none (state/chimes.tests). Of the Web Audio that makes a note, only that it raises no error is tested.
+- Which notes are played on each evening, in a rumor or a daydream too, that they all start within a quarter of a second, and that an evening that's reached while muted plays none (state/chimes.tests). Of the Web Audio that makes a note, only that it raises no error is tested.
 - The rest of the page: the verdict, the other wording, strokes by mouse and finger, the keyboard, undo, saving, several tabs that win at once, and narrow screens. One test plays the whole game. The hints aren't tested, and nor are the lessons but the second.
 
 ## The code

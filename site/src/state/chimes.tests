@@ -52,6 +52,13 @@ test "muting as the days pass silences the evenings that are left" {
   expect notes_during(() => wait(7s)).is_empty() and sky(tab) == "Ever after"
 }
 
+test "even when all six ring, an evening's notes start within a quarter of a second" {
+  tab = open_tab("/?island=own")
+  for name in ["Bo", "Dot", "Fay"] { tab.click("Blue eyes for {name}") }
+  expect notes_during(() => tab.click("Evening 6")).size == 6
+  expect Belfry.strike.calls.all(call => call.args.delay_seconds <= 0.25)
+}
+
 test "the notes are those of the rumor, or the daydream, that the map shows" {
   tab = open_tab("/?island=11")
   expect notes_during(() => tab.click("Evening 2")) == ["Bo", "Dot"]
