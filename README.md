@@ -74,7 +74,7 @@ If the browser won't save that a puzzle is helped, you still get the answer, and
 11. A helped puzzle never earns a star, and asking never takes away a star that a level has earned. The one exception is help that the browser wouldn't save, as above.
 12. No plot ever has both a hedge and a cross.
 13. Crosses never change the bells that your hedges give, or whether they win.
-14. Back and Forward never lose a hedge that you planted.
+14. Back and Forward never lose a hedge that you planted. One that the browser wouldn't save, as the page will have said, lasts only while the browser keeps that page.
 15. One click, tap, key or activation on the map acts once, on the thing that you chose.
 
 **A hedge works one way.** It blocks the view of the islander behind it, who can still be seen, and it takes two to block both ways. A search of every two-way layout for up to six islanders found only the classic schedule or total silence, so two-way hedges would leave no puzzle.
@@ -176,6 +176,6 @@ A world or an islander has to belong to the island that it's used with, the gard
 | state/ | The page's vars, and what changes them. picking.stet finds what a tap is for. |
 | views/ | The HTML and SVG, each with its styles, and the page tests. |
 
-The scripts in test/ drive the built page in Chromium, for what a page test can't set up. To run one alone, use `stet build`, and then `SITE=site/tmp/site test/history.mjs`.
+Page tests all run in Chromium, since the simulated browser lacks the BroadcastChannel that saved.stet uses. The scripts in test/ drive the built page there, for what a page test can't set up. To run one alone, use `stet build`, and then `SITE=site/tmp/site test/history.mjs`.
 
 It uses Stet's look, icons, dialog, tabs, toasts, tooltips, shortcuts and undo. It leaves out extra/data_table, since the bell chart is a timeline whose headings pick an evening, and has nothing to sort, filter or turn into cards.
