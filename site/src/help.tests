@@ -171,6 +171,20 @@ test "help that can't be saved still counts, and is saved with the next change t
   expect prize(later) == "sprout"
 }
 
+test "help that couldn't be saved is saved with the next question, or the next win" {
+  tab = open_with("1", [])
+  tab.set_storage_full(true)
+  _ = follow_gardener(tab)
+  tab.set_storage_full(false)
+  expect tab.stored(:local, "helped/1") is none
+  if each(true, false) { ask(tab) } else { tab.click("Never") }
+  tab.close()
+
+  later = open_with("1", [])
+  play(later, ["Bo from Ada"])
+  expect verdict(later) == [with_help, levels[0].lesson]
+}
+
 test "asking doesn't take away a star that couldn't be saved" {
   tab = open_with("1", [])
   tab.set_storage_full(true)

@@ -1,5 +1,5 @@
 // The steps and readings that the page tests share.
-import test_tabs { BrowserTab, css, open_tab, wait }
+import test_tabs { BrowserTab, css, open_blank_tab, open_tab, wait }
 
 import ./rules/cast { name_of }
 import ./rules/layout { Point }
@@ -13,6 +13,14 @@ pub fn open_with(slug: Str, hedges: [Text]) -> BrowserTab {
   tab = open_tab("/?island={slug}")
   if tab.attribute("Mute the bells", "aria-pressed") != "true" { tab.click("Mute the bells") }
   for hides in hedges { toggle(tab, hides) }
+  tab
+}
+
+pub fn open_touch_tab(address: Str, width: Int = 1280, height: Int = 800) -> BrowserTab {
+  tab = open_blank_tab()
+  tab.add_touch_screen()
+  tab.resize(width, height)
+  tab.visit(address)
   tab
 }
 
@@ -75,6 +83,17 @@ pub fn let_days_pass(tab: BrowserTab) {
   tab.click("Let the days pass")
   wait(7s)
 }
+
+fn only_text(tab: BrowserTab, selector: Str) -> Text {
+  texts = tab.texts(css(selector))
+  expect texts.size == 1
+  texts[0]
+}
+
+pub fn caption(tab: BrowserTab) -> Text { only_text(tab, ".caption") }
+
+// The player's own hedges, as in "2 hedges".
+pub fn tally(tab: BrowserTab) -> Text { only_text(tab, ".tally strong") }
 
 // Reads the column of each row's "wanted" or "heard" mark in the chart, as in "2-3". A dash is the
 // column for never, and a question mark is a row that has no such mark.

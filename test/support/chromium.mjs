@@ -211,17 +211,17 @@ class Tab {
     return () => this.run(() => document.head.lastElementChild.remove())
   }
 
-  async click(selector) { await this.clickAt(await this.middleOf(selector)) }
+  async click(selector, button) { await this.clickAt(await this.middleOf(selector), button) }
 
   async hoverAt({ x, y }) {
     await this.send("Input.dispatchMouseEvent", { type: "mouseMoved", x, y })
     await this.settle()
   }
 
-  async clickAt({ x, y }) {
+  async clickAt({ x, y }, button = "left") {
     await this.send("Input.dispatchMouseEvent", { type: "mouseMoved", x, y })
     for (const type of ["mousePressed", "mouseReleased"]) {
-      await this.send("Input.dispatchMouseEvent", { type, x, y, button: "left", clickCount: 1 })
+      await this.send("Input.dispatchMouseEvent", { type, x, y, button, clickCount: 1 })
     }
 
     await this.settle()

@@ -76,3 +76,16 @@ test "the chart tells a screen reader which bells were right" {
   expect charted(tab, "mark[aria-label='Wanted']") == "?-3"
   expect charted(tab, "mark[aria-label='Not wanted']") == "?3-"
 }
+
+test "a level's hint is offered until it's won" {
+  tab = open_tab("/?island=1")
+  hint = "Hide Bo from Ada. Then, for all she knows, the blue eyes could be Bo’s."
+  expect not tab.is_visible(hint)
+  tab.click("Need a hint?")
+  expect tab.is_visible(hint)
+  tab.click("Never")
+  expect tab.is_visible("Need a hint?")
+  toggle(tab, "Bo from Ada")
+  tab.click("Never")
+  expect not tab.is_visible("Need a hint?") and not tab.is_visible(hint)
+}

@@ -1,0 +1,34 @@
+import test_tabs { css }
+
+import ../playing { caption, draw, open_touch_tab, open_with, tally }
+import ../rules/layout { on_plot, spot }
+
+with test_tabs
+
+const usual_caption = "Draw across the soil in front of someone to block their view."
+
+test "the caption says whose beliefs or imagination the map is showing" {
+  tab = open_with("1", ["Bo from Ada"])
+  draw(tab, [spot(3, 0)])
+  expect caption(tab) == "This is the island as Ada knows it."
+  tab.click("Suppose that only Bo has blue eyes")
+  expect caption(tab) == "You’re inside Ada’s imagination."
+  expect tab.texts(css(".notebook h2")) == ["Just suppose"]
+  tab.click("Close beliefs")
+  expect caption(tab) == usual_caption
+}
+
+test "a plot keeps its light and its caption after a finger lifts, until a tap elsewhere" {
+  tab = open_touch_tab("/?island=9", width: 390, height: 844)
+  rocks = on_plot(6, Plot { viewer: 0, hidden: 3 }, 0.0)
+  tab.finger_down(css("#map"), rocks.x, rocks.y)
+  tab.finger_up()
+  expect tab.is_visible("Nothing grows on rocks.")
+  expect tab.attribute(css(".aimed"), "aria-label") == "Hide Dot from Ada"
+  expect caption(tab) == "Nothing grows here, so Ada will always see Dot."
+
+  tab.finger_down(css("#map"), 0.0, 0.0)
+  tab.finger_up()
+  expect tab.count(css(".aimed")) == 0 and caption(tab) == usual_caption
+  expect tally(tab) == "0 hedges"
+}
