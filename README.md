@@ -176,6 +176,6 @@ A world or an islander has to belong to the island that it's used with, the gard
 | state/ | The page's vars, and what changes them. picking.stet finds what a tap is for. |
 | views/ | The HTML and SVG, each with its styles, and the page tests. |
 
-Page tests all run in Chromium, since the simulated browser lacks the BroadcastChannel that saved.stet uses. The scripts in test/ drive the built page there, for what a page test can't set up. To run one alone, use `stet build`, and then `SITE=site/tmp/site test/history.mjs`.
+Page tests all run in Chromium, since the simulated browser lacks the BroadcastChannel that kept_hedges.stet uses. The scripts in test/ drive the built page there, for what a page test can't set up. To run one alone, use `stet build`, and then `SITE=site/tmp/site test/history.mjs`.
 
 It uses Stet's look, icons, dialog, tabs, toasts, tooltips, shortcuts and undo. It leaves out extra/data_table, since the bell chart is a timeline whose headings pick an evening, and has nothing to sort, filter or turn into cards.

@@ -3,7 +3,7 @@ import ../rules/gardener { Advice, Step, advise }
 import ../rules/island { Islander, Plot }
 import ../rules/puzzle { Puzzle }
 import ./game
-import ./saved
+import ./help
 import ./travel
 
 // This is worked out at the first press, so that an island opens no slower.
@@ -20,15 +20,15 @@ pub live step: Step? = if @answers_given >= 3 { @current?.step } else { none }
 
 pub live is_step_crossed_out = @step is some(it) and game.sketch.crosses.has(it.plot)
 pub live can_ask = @current is none or (@current?.step is not none and @answers_given < 3)
-pub live is_star_at_stake = @answers_given == 2 and saved.would_help_cost_star(travel.here)
+pub live is_star_at_stake = @answers_given == 2 and help.would_cost_star(travel.here)
 
 pub fn ask() {
   puzzle = game.puzzle else return
   if not @can_ask { return }
   if @current is none or @crosses_seen != game.sketch.crosses { think(puzzle) }
   @answers_given += 1
-  saved.catch_up()
-  if @step is not none { saved.keep_help(travel.here) }
+  help.sync_help_and_stars()
+  if @step is not none { help.record(travel.here) }
 }
 
 // Crosses can come and go between presses. They never alter the first answer, and the third has to

@@ -11,8 +11,10 @@ import ../rules/stroke { Stroke }
 import ./advice
 import ./days
 import ./drawing
+import ./help
+import ./kept_hedges
 import ./mind
-import ./saved
+import ./stars
 import ./travel
 import ./workshop
 
@@ -43,7 +45,8 @@ tested claim if @puzzle is some(it) { @garden.ground == it.answer.ground and it.
 task record_win {
   run while @is_won
 
-  saved.record_win(travel.here, @garden.planted.size)
+  help.sync_help_and_stars()
+  stars.record_win(travel.here, @garden.planted.size, help.is_helped(travel.here))
 }
 
 pub fn begin(take new_puzzle: Puzzle?, take first_garden: Garden, first_world: World) {
@@ -86,9 +89,12 @@ fn adopt(take next: Setup) {
   if @puzzle is none { @world = next.world }
   days.rewind()
   if travel.here == :workshop {
-    saved.keep_design(workshop.design)
+    workshop.save()
   } else {
-    saved.keep_draft(travel.here, @garden.planted)
+    kept_hedges.save(travel.here, @garden.planted)
+
+    // This is another chance to save any help that the browser had no room for.
+    help.sync_help_and_stars()
   }
 }
 

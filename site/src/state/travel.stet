@@ -7,7 +7,8 @@ import ../rules/garden { Garden }
 import ../rules/place { LevelNumber, Place }
 import ../rules/voyage { Weather }
 import ./game
-import ./saved
+import ./kept_hedges
+import ./stars
 import ./workshop
 
 live slug = router.query("island")
@@ -16,7 +17,7 @@ pub var here: Place = destination()
 
 // An address that names no island leads to the first level that isn't solved.
 fn destination() -> Place {
-  Place.read(@slug else "") else :level((saved.awards.find(:unsolved) else 0) + 1)
+  Place.read(@slug else "") else :level((stars.awards.find(:unsolved) else 0) + 1)
 }
 
 // How many times Back or Forward has led to this page. That may leave the slug as it was, and the
@@ -44,7 +45,7 @@ task follow_address {
 fn arrive(take place: Place) {
   @here = place
   if @here.puzzle() is some(puzzle) {
-    game.begin(puzzle, Garden(puzzle.answer.ground, saved.draft_for(@here)), puzzle.worlds[0])
+    game.begin(puzzle, Garden(puzzle.answer.ground, kept_hedges.read(@here)), puzzle.worlds[0])
   } else {
     workshop.open()
   }

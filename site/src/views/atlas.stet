@@ -6,7 +6,7 @@ import ../rules/almanac { levels }
 import ../rules/level { Chapter }
 import ../rules/place { LevelNumber }
 import ../rules/voyage { Weather }
-import ../state/saved
+import ../state/stars
 import ../state/travel
 
 pub view Atlas(on.close) {
@@ -14,8 +14,8 @@ pub view Atlas(on.close) {
     <header>
       <h2>"The archipelago"</h2>
       <p class="muted score">
-        "{saved.awards.count(it => it != :unsolved)} of {levels.size} solved, "
-        {saved.awards.count(it => it == :star).with_noun("star", "stars")}
+        "{stars.awards.count(it => it != :unsolved)} of {levels.size} solved, "
+        {stars.awards.count(it => it == :star).with_noun("star", "stars")}
       </p>
       <button class="icon ghost" aria-label="Close" on.click={on.close()}>
         <Icon name={icons.x}/>
@@ -62,7 +62,7 @@ view OpenSea(on.go) {
 
 view LevelTile(number: LevelNumber, on.go) {
   live title = levels[number - 1].title
-  live award = saved.awards[number - 1]
+  live award = stars.awards[number - 1]
 
   <a
     class="tile {@award.name}"

@@ -6,8 +6,8 @@ import ../rules/puzzle { Miss, Puzzle }
 import ../rules/voyage { Weather }
 import ../rules/words { describe_miss }
 import ../state/game
+import ../state/help
 import ../state/mind
-import ../state/saved
 import ../state/travel
 
 pub view Verdict(puzzle: Puzzle) {
@@ -30,7 +30,7 @@ view Missed(puzzle: Puzzle, miss: Miss) {
 }
 
 view Solved(puzzle: Puzzle) {
-  live is_helped = saved.is_helped(travel.here)
+  live is_helped = help.is_helped(travel.here)
   live par = puzzle.par().with_noun("hedge", "hedges")
 
   <div class="verdict solved" class.helped={@is_helped}>
