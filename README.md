@@ -173,7 +173,7 @@ A world or an islander has to belong to the island that it's used with, the gard
 | In site/src | What it has |
 |-|-|
 | rules/ | Plain functions and their claims. Start with forecast.stet. fewest.stet finds par and the best layouts, and gardener.stet advises. sketch.stet keeps the crosses. chains.stet, chain_proof.stet and the lemmas' files are only for proofs. |
-| state/ | The page's vars, and what changes them. picking.stet finds what a tap is for. |
+| state/ | The page's vars, and what changes them. picking.stet finds what's under the pointer. |
 | views/ | The HTML and SVG, each with its styles, and the page tests. |
 
 Page tests all run in Chromium, since the simulated browser lacks the BroadcastChannel that kept_hedges.stet uses. The scripts in test/ drive the built page there, for what a page test can't set up. To run one alone, use `stet build`, and then `SITE=site/tmp/site test/history.mjs`.

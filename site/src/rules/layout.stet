@@ -1,7 +1,7 @@
 // Where things stand on the map, whose center is at (0, 0).
 import math { pi, tau }
 
-import ./island { Islander, Plot, Population, all_plots }
+import ./island { Islander, Plot, Population }
 
 pub const map_size = 760.0
 
@@ -11,11 +11,13 @@ const ring_radius = 250.0
 // sight between two others.
 const hedge_distance = 89.0
 
-// How far from the middle of a plot the pointer can be, and still touch it.
-const plot_reach = 30.0
-
 // How far an islander's figure reaches from their spot. A tap within this is on them.
 pub const figure_reach = 67.0
+
+// Each of a cross's four arms runs this far across, and as far up or down. It's this thick with its
+// pale edge. views/crosses.stet draws by these, and `is_on_cross` tests by them.
+pub const cross_arm = 11
+pub const cross_thickness = 12
 
 pub data Point { x: F64, y: F64 }
 
@@ -68,24 +70,11 @@ pub fn cross_spot(population: Population, plot: Plot) -> Point {
   on_plot(population, plot, 0.0).toward(heading(population, plot), 7.0)
 }
 
-// Its four arms run 11 across and 11 up or down, and are 12 thick.
 pub fn is_on_cross(population: Population, plot: Plot, point: Point) -> Bool {
   middle = cross_spot(population, plot)
   (x, y) = ((point.x - middle.x).abs(), (point.y - middle.y).abs())
-  along_arm = min((x + y) / 2.0, 11.0)
-  (x - along_arm).hypot(y - along_arm) <= 6.0
-}
-
-// The nearest plot, if any is within reach and the point isn't on an islander.
-pub fn plot_at(population: Population, point: Point) -> Plot? {
-  if islander_at(population, point) is not none { return none }
-  var nearest: Plot? = none, reach = plot_reach
-  for plot in all_plots(population) {
-    distance = point.distance_to(on_plot(population, plot, 0.0))
-    if distance < reach { (nearest, reach) = (plot, distance) }
-  }
-
-  nearest
+  along_arm = min((x + y) / 2.0, F64(cross_arm))
+  (x - along_arm).hypot(y - along_arm) <= F64(cross_thickness) / 2.0
 }
 
 pub fn islander_at(population: Population, point: Point) -> Islander? {

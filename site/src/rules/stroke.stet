@@ -1,8 +1,9 @@
 // One press of the pointer on the map, from when it goes down until it's let go. It only collects
 // plots, and changes no garden until it's applied, so one that's interrupted can simply be dropped.
 import ./garden { Ground }
-import ./island { Islander, Plot }
-import ./layout { Point, islander_at, plot_at }
+import ./hit { Hit, stroke_plot_at }
+import ./island { Plot }
+import ./layout { Point, islander_at }
 import ./sketch { Sketch }
 
 // A fast pointer jumps, so the way between two of its positions is tried at this spacing.
@@ -13,17 +14,15 @@ const tap_slack = 18.0
 
 pub type Stroke {
   ground: Ground,
+  // If it began on an islander, it touches only their plots.
+  pub readonly start: Hit,
   pub readonly trail: List<Point>,
-  // The islander on whom it began. Then it touches only their plots.
-  pub readonly owner: Islander?,
-  // The plot that it's for if it turns out to be a tap.
-  aim: Plot?,
   touched: List<Plot> = [],
 }
 
-pub fn Stroke.new(take ground: Ground, start: Point, aim: Plot?) -> Stroke {
-  var stroke = Stroke { owner: islander_at(ground.population, start), ground, trail: [start], aim }
-  stroke.touch(start)
+pub fn Stroke.new(take ground: Ground, start: Hit) -> Stroke {
+  var stroke = Stroke { ground, start, trail: [start.point] }
+  stroke.touch(start.point)
   stroke
 }
 
@@ -39,8 +38,8 @@ pub fn Stroke.extend(edit self, to: Point) {
 }
 
 fn Stroke.touch(edit self, point: Point) {
-  plot = plot_at(@ground.population, point) else return
-  if @owner is some(owner) and owner != plot.viewer { return }
+  plot = stroke_plot_at(@ground.population, point) else return
+  if @start.islander is some(who) and who != plot.viewer { return }
   if @ground.is_open(plot) and not @touched.has(plot) { @touched.push(plot) }
 }
 
@@ -48,20 +47,16 @@ pub fn Stroke.is_tap(self) -> Bool {
   @trail.all(point => point.distance_to(@trail[0]) <= tap_slack)
 }
 
-pub fn Stroke.tapped_plot(self) -> Plot? {
-  if @is_tap() { @aim } else { none }
-}
-
 fn Stroke.plots(self) -> List<Plot> {
   // A line from the edge of a figure may cross the wrong plot or none, so whom it ends on decides.
-  if @owner is some(viewer)
+  if @start.islander is some(viewer)
       and islander_at(@ground.population, @trail[@trail.size - 1]) is some(hidden)
       and hidden != viewer {
     return [Plot { viewer, hidden }]
   }
 
-  if @tapped_plot() is some(plot) { return [plot] }
-  if @is_tap() { [] } else { @touched }
+  if not @is_tap() { return @touched }
+  if @start.tap_target() is some(:plot(plot)) { [plot] } else { [] }
 }
 
 // A stroke that meets a hedge first cuts all that it touches, and any other plants. It passes over
@@ -83,7 +78,7 @@ pub fn Stroke.applied_to(self, sketch: Sketch) -> Sketch {
 
   // Any way from one islander to another changes just the hedge that hides the second from the
   // first.
-  claim if @owner is some(viewer)
+  claim if @start.islander is some(viewer)
       and @trail.last() is some(end)
       and islander_at(@ground.population, end) is some(hidden)
       and viewer != hidden {

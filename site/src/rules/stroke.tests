@@ -1,11 +1,11 @@
 import random
 
 import ./garden { Garden }
-import ./island { Population, all_plots }
+import ./island { Islander, Population, all_plots }
 import ./layout { on_plot, spot }
 
 fn stroke_through(ground: Ground, points: [Point]) -> Stroke {
-  var stroke = Stroke(ground, points[0], plot_at(ground.population, points[0]))
+  var stroke = Stroke(ground, Hit(ground.population, points[0], none))
   for point in points[1..] { stroke.extend(point) }
   stroke
 }

@@ -1,6 +1,7 @@
 // The pointer on the map, and whether it's the pencil.
+import ../rules/hit { Target }
 import ../rules/island { Plot }
-import ../rules/layout { Point, islander_at, map_size }
+import ../rules/layout { Point }
 import ../rules/stroke { Stroke }
 import ./game
 import ./mind
@@ -11,7 +12,7 @@ var current: Stroke? = none
 // A stroke follows the pointer that began it, and ignores any other finger.
 var pointer_id = 0
 
-// The plot that the pointer is over, or that has the keyboard's focus.
+// The plot that's lit: the one that a tap would be for, or that has the keyboard's focus.
 pub var aim: Plot? = none
 
 pub var is_pencil_on = false
@@ -25,37 +26,29 @@ pub live preview = match @current {
 
 pub live trail: List<Point> = @current?.trail else []
 
-fn point_of(event: PointerEvent) -> Point {
-  Point {
-    x: (event.x / event.width - 0.5) * map_size,
-    y: (event.y / event.height - 0.5) * map_size,
-  }
-}
-
 // Chromium sends an assistive tool's press from the window's corner, where the map never is.
 fn is_from_nowhere(event: PointerEvent) -> Bool { event.client_x == 0.0 and event.client_y == 0.0 }
 
-// Whether no pointer made this click. One that did has already acted, as it was let go.
-pub fn is_activation(click: PointerEvent) -> Bool {
-  click.click_count == 0 or is_from_nowhere(click)
+// A click that no pointer made is a screen reader's. Any other has already acted, as it was let go.
+pub fn click(event: PointerEvent, target: Target) {
+  if event.click_count == 0 or is_from_nowhere(event) { tap(target) }
 }
 
 pub fn press(event: PointerEvent) {
   if event.button != 0 or is_from_nowhere(event) { return }
   if @current is not none and event.id != @pointer_id { return }
   @pointer_id = event.id
-  point = point_of(event)
-  plot = picking.plot_under(event, point)
-  @current = Stroke(game.garden.ground, point, plot)
-  picking.focus(plot, islander_at(game.population, point))
-  aim_at(plot)
+  hit = picking.hit_of(event)
+  @current = Stroke(game.garden.ground, hit)
+  picking.focus(hit.tap_target())
+  aim_at(hit.tap_plot)
 }
 
 pub fn move(event: PointerEvent) {
   if edit @current is some(it) {
-    if event.id == @pointer_id { it.extend(point_of(event)) }
+    if event.id == @pointer_id { it.extend(picking.point_of(event)) }
   } else {
-    aim_at(picking.plot_under(event, point_of(event)))
+    aim_at(picking.hit_of(event).tap_plot)
   }
 }
 
@@ -70,16 +63,18 @@ pub fn release(event: PointerEvent) {
     }
 
     aim_at(none)
-  } else if finished.tapped_plot() is some(plot) {
-    tap(plot)
-  } else if finished.owner is some(who) {
-    mind.choose(who)
+  } else if finished.start.tap_target() is some(target) {
+    tap(target)
   }
 }
 
-// A key or a screen reader's click on a plot counts as a tap too.
-pub fn tap(plot: Plot) {
-  if @is_pencil_on { game.toggle_cross(plot) } else { game.toggle(plot) }
+// A key or a screen reader's click counts as a tap too.
+pub fn tap(target: Target) {
+  match target {
+    :plot(plot) if @is_pencil_on => game.toggle_cross(plot)
+    :plot(plot) => game.toggle(plot)
+    :islander(who) => mind.choose(who)
+  }
 }
 
 pub fn set_pencil(is_on: Bool) { @is_pencil_on = is_on }

@@ -1,6 +1,7 @@
-// The keyboard's shortcuts.
+// The keyboard's shortcuts, and what a held key does.
 import widgets/shortcuts { Command }
 
+import ../rules/hit { Target }
 import ./days
 import ./drawing
 import ./game
@@ -28,4 +29,14 @@ pub fn press(event: KeyEvent) {
       mind.close()
     }
   }
+}
+
+// A key that's held on a plot or an islander taps it once.
+pub fn tap_once(event: KeyEvent, target: Target) {
+  if not event.repeat { drawing.tap(target) }
+}
+
+// The browser presses a button again and again under a held Enter, though not under Space.
+pub fn press_button_once(event: KeyEvent) {
+  if event.repeat and event.key == "Enter" { event.prevent_default() }
 }

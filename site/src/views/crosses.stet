@@ -1,9 +1,11 @@
 // The pencil's crosses. They're drawn on top, since an arrowhead can be in the same place.
 import ../rules/cast { name_of }
 import ../rules/island { Plot, Population }
-import ../rules/layout { cross_spot }
+import ../rules/layout { cross_arm, cross_spot, cross_thickness }
 
-const shape = "M-11-11L11 11M11-11L-11 11"
+const shape = diagonals(cross_arm)
+
+fn diagonals(arm: Int) -> Text { "M-{arm}-{arm}L{arm} {arm}M{arm}-{arm}L-{arm} {arm}" }
 
 pub view Crosses(population: Population, plots: [Plot]) {
   <g aria-hidden="true">
@@ -13,7 +15,7 @@ pub view Crosses(population: Population, plots: [Plot]) {
         transform="translate({cross_spot(population, plot).svg()})"
         data-cross="{name_of(plot.hidden)} from {name_of(plot.viewer)}"
       >
-        <path class="edge" d={shape}/>
+        <path class="edge" d={shape} stroke-width={cross_thickness}/>
         <path d={shape}/>
       </g>
     }

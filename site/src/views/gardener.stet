@@ -6,16 +6,17 @@ import ../rules/puzzle { Puzzle }
 import ../rules/words { describe_changes, describe_step }
 import ../state/advice
 import ../state/game
+import ../state/keys
 import ../state/mind
 
 pub view Gardener(puzzle: Puzzle) {
-  // This takes the focus if its button goes. A held Enter would press a button again and again.
+  // This takes the focus if its button goes.
   <div
     id="gardener"
     role="group"
     aria-label="The gardener"
     tabindex="-1"
-    on.keydown={if event.repeat and event.key == "Enter" { event.prevent_default() }}
+    on.keydown={keys.press_button_once(event)}
   >
     if not game.is_won_in_par { <AskButton/> }
     <div class="answers" aria-live="polite">

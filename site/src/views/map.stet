@@ -7,6 +7,7 @@ import ../state/advice
 import ../state/days
 import ../state/drawing
 import ../state/game
+import ../state/keys
 import ../state/mind
 import ../state/picking
 import ./bell { HasRung, Ringing, Wanted }
@@ -66,7 +67,7 @@ view PlotControl(plot: Plot) {
   live is_off_limits = if drawing.is_pencil_on { @growth == :hedge } else { @is_crossed }
 
   <g
-    id={picking.plot_id(plot)}
+    id={picking.id_of(:plot(plot))}
     class="plot"
     class.aimed={drawing.aim == plot}
     role="checkbox"
@@ -75,9 +76,9 @@ view PlotControl(plot: Plot) {
     aria-checked={@growth is :hedge | :old_hedge}
     aria-describedby={description_ids(@is_crossed, advice.step?.plot == plot)}
     aria-disabled={@is_off_limits or @growth is :rocks | :old_hedge}
-    on.click={if drawing.is_activation(event) { drawing.tap(plot) }}
-    on.keydown.enter={if not event.repeat { drawing.tap(plot) }}
-    on.keydown.space.prevent={if not event.repeat { drawing.tap(plot) }}
+    on.click={drawing.click(event, :plot(plot))}
+    on.keydown.enter={keys.tap_once(event, :plot(plot))}
+    on.keydown.space.prevent={keys.tap_once(event, :plot(plot))}
     on.focus={drawing.aim_at(plot)}
     on.blur={drawing.aim_at(none)}
   >
@@ -97,7 +98,7 @@ view Resident(who: Islander) {
   live outward = speech_offset(game.population, who)
 
   <g
-    id={picking.islander_id(who)}
+    id={picking.id_of(:islander(who))}
     class="islander"
     class.marked={advice.viewer == who}
     role="button"
@@ -106,9 +107,9 @@ view Resident(who: Islander) {
     aria-label="{name_of(who)}, {@eyes.name} eyes"
     aria-describedby={if advice.viewer == who { "gardener-viewer" }}
     transform="translate({spot(game.population, who).svg()})"
-    on.click={if drawing.is_activation(event) { mind.choose(who) }}
-    on.keydown.enter={if not event.repeat { mind.choose(who) }}
-    on.keydown.space.prevent={if not event.repeat { mind.choose(who) }}
+    on.click={drawing.click(event, :islander(who))}
+    on.keydown.enter={keys.tap_once(event, :islander(who))}
+    on.keydown.space.prevent={keys.tap_once(event, :islander(who))}
   >
     <circle class="spotlight" r={figure_reach}/>
     if advice.viewer == who { <Ring radius={figure_reach - 4.0}/> }

@@ -119,7 +119,7 @@ test "a tap on Dot's hair opens her beliefs, and plants nothing" {
   expect count_hedges(tab) == 0 and tab.is_visible("What Dot believes")
 }
 
-// The browser decides who lights up, from what's drawn, and layout.stet decides who's tapped.
+// The browser decides who lights up, from what's drawn, and hit.stet decides who's tapped.
 test "a tap opens an islander's beliefs just where they light up" {
   set_time_limit(120s)
   tab = open_tab("/?island=18")

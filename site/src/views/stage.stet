@@ -6,6 +6,7 @@ import ../rules/island { Plot }
 import ../state/days
 import ../state/drawing
 import ../state/game
+import ../state/keys
 import ../state/mind
 import ./map { IslandMap }
 
@@ -91,7 +92,6 @@ view Tools() {
 }
 
 view PencilSwitch() {
-  // A held Enter would switch it on and off again and again.
   <button
     class="icon on-sea pencil"
     role="switch"
@@ -99,7 +99,7 @@ view PencilSwitch() {
     data-tip="Pencil"
     aria-checked={drawing.is_pencil_on}
     on.click={drawing.set_pencil(not drawing.is_pencil_on)}
-    on.keydown={if event.repeat and event.key == "Enter" { event.prevent_default() }}
+    on.keydown={keys.press_button_once(event)}
   >
     <Icon name={icons.pencil}/>
   </button>
