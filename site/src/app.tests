@@ -1,6 +1,6 @@
 import test_tabs { css, open_tab }
 
-import ./playing { charted, count_hedges, let_days_pass, move_to, toggle }
+import ./playing { charted, count_hedges, let_days_pass, move_to, sky, toggle }
 import ./rules/layout { spot }
 
 with test_tabs
@@ -41,7 +41,7 @@ test "the shortcuts undo, redo, play and close" {
   tab.press("ctrl+shift+z")
   expect count_hedges(tab) == 1
   tab.press("p")
-  expect tab.texts(css(".sky")) == ["Evening 1"]
+  expect sky(tab) == "Evening 1"
   tab.press_in("Ada, blue eyes", "space")
   expect tab.count(css(".notebook")) == 1
   tab.press("escape")

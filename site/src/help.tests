@@ -2,7 +2,9 @@
 import random
 import test_tabs { BrowserTab, css, open_tab }
 
-import ./playing { answers, ask, follow_gardener, is_hedged, open_with, toggle }
+import ./playing {
+  answers, ask, follow_gardener, icon_in, is_hedged, open_with, play, prize, score, tally, verdict,
+}
 import ./rules/almanac { levels }
 
 with test_tabs
@@ -12,36 +14,6 @@ const costly = "Ask the gardener (costs the star)"
 const with_help = "In par, with the gardener’s help."
 
 fn button(tab: BrowserTab) -> Text { tab.name_of(css("#ask")) }
-
-fn verdict(tab: BrowserTab) -> List<Text> { tab.texts(css(".verdict.solved p")) }
-
-// Tells the icons apart by how they're drawn.
-fn icon_in(tab: BrowserTab, parent: Str) -> Text {
-  if tab.count(css("{parent} svg")) == 0 { return "nothing" }
-  path = tab.attribute(css("{parent} svg path:first-of-type"), "d") else ""
-  if path.starts_with("M11.525") {
-    "star"
-  } else if path.starts_with("M14 9.536") {
-    "sprout"
-  } else {
-    path
-  }
-}
-
-fn prize(tab: BrowserTab) -> Text { icon_in(tab, ".verdict.solved h3") }
-
-fn score(tab: BrowserTab) -> Text {
-  tab.click("All islands")
-  text = tab.texts(css(".score"))[0]
-  tab.click("Close")
-  text
-}
-
-fn play(tab: BrowserTab, hedges: [Text]) {
-  if tab.is_enabled("Cut all hedges") { tab.click("Cut all hedges") }
-  for hides in hedges { toggle(tab, hides) }
-  tab.click("Never")
-}
 
 test "two answers are free, and a level that has its star gets all three for nothing" {
   tab = open_with("1", [])
@@ -89,7 +61,7 @@ test "help takes back the offer of a star, and following the gardener wins a spr
   for _ in 0..3 { _ = follow_gardener(tab) }
   for hides in ["Bo from Cy", "Cy from Dot", "Dot from Eli"] { expect is_hedged(tab, hides) }
   tab.click("Never")
-  expect tab.texts(css(".tally strong")) == ["3 hedges"] and tab.count(css("#ask")) == 0
+  expect tally(tab) == "3 hedges" and tab.count(css("#ask")) == 0
   expect prize(tab) == "sprout" and verdict(tab) == [with_help]
 }
 

@@ -2,7 +2,7 @@
 import random
 import test_tabs { BrowserTab, css, open_blank_tab, open_tab }
 
-import ./playing { count_hedges, is_hedged, let_days_pass, toggle }
+import ./playing { count_hedges, is_hedged, let_days_pass, score, sky, tally, toggle }
 
 with test_tabs
 
@@ -17,13 +17,11 @@ test "hedges outlast the tab, and win nothing until the days pass" {
   first.close()
 
   second = open_tab("/?island=1")
-  expect has_only(second, "Bo from Ada") and second.texts(css(".sky")) == ["Day 1"]
+  expect has_only(second, "Bo from Ada") and sky(second) == "Day 1"
   expect second.is_disabled("Undo") and second.count(css(".verdict")) == 0
   expect second.stored(:local, "record") is none
   let_days_pass(second)
-  second.click("All islands")
-  expect second.texts(css(".score")) == ["1 of 20 solved, 1 star"]
-  second.click("Close")
+  expect score(second) == "1 of 20 solved, 1 star"
   second.click("Cut all hedges")
   second.close()
 
@@ -44,7 +42,7 @@ test "each tab keeps its own layout, and a new one gets the layout that was chan
   later = open_tab("/?island=3")
   expect has_only(later, "Dot from Cy")
   later.visit("/?island=choppy-19")
-  expect is_hedged(later, "Bo from Ada") and later.texts(css(".tally strong")) == ["1 hedge"]
+  expect is_hedged(later, "Bo from Ada") and tally(later) == "1 hedge"
 }
 
 test "a tab that slept through a change opens the puzzle with it, and keeps other puzzles' too" {

@@ -58,6 +58,12 @@ pub fn draw(tab: BrowserTab, points: [Point]) {
   tab.pointer_up()
 }
 
+// Taps a point of the map with a finger.
+pub fn touch(tab: BrowserTab, point: Point) {
+  tab.finger_down(css("#map"), point.x, point.y)
+  tab.finger_up()
+}
+
 pub fn hold(tab: BrowserTab, target: Str, key: Str, repeats: Int = 0) {
   tab.focus(target)
   tab.key_down(key)
@@ -84,6 +90,13 @@ pub fn let_days_pass(tab: BrowserTab) {
   wait(7s)
 }
 
+// Leaves just these hedges on the island, and skips to the verdict.
+pub fn play(tab: BrowserTab, hedges: [Text]) {
+  if tab.is_enabled("Cut all hedges") { tab.click("Cut all hedges") }
+  for hides in hedges { toggle(tab, hides) }
+  tab.click("Never")
+}
+
 fn only_text(tab: BrowserTab, selector: Str) -> Text {
   texts = tab.texts(css(selector))
   expect texts.size == 1
@@ -94,6 +107,40 @@ pub fn caption(tab: BrowserTab) -> Text { only_text(tab, ".caption") }
 
 // The player's own hedges, as in "2 hedges".
 pub fn tally(tab: BrowserTab) -> Text { only_text(tab, ".tally strong") }
+
+// As in ["2 hedges", "Par 3"].
+pub fn tally_and_par(tab: BrowserTab) -> List<Text> { tab.texts(css(".tally > *")) }
+
+// The time of day, as in "Evening 2".
+pub fn sky(tab: BrowserTab) -> Text { only_text(tab, ".sky") }
+
+// Opens All islands to read it, as in "2 of 20 solved, 1 star", and closes that again.
+pub fn score(tab: BrowserTab) -> Text {
+  tab.click("All islands")
+  text = only_text(tab, ".score")
+  tab.click("Close")
+  text
+}
+
+// What's said under the heading of a win.
+pub fn verdict(tab: BrowserTab) -> List<Text> { tab.texts(css(".verdict.solved p")) }
+
+// What a win shows: "star", "sprout" or "nothing".
+pub fn prize(tab: BrowserTab) -> Text { icon_in(tab, ".verdict.solved h3") }
+
+// Tells the icons apart by how they're drawn.
+pub fn icon_in(tab: BrowserTab, parent: Str) -> Text {
+  if tab.count(css("{parent} svg")) == 0 { return "nothing" }
+  expect tab.count(css("{parent} svg")) == 1
+  path = tab.attribute(css("{parent} svg path:first-of-type"), "d") else ""
+  if path.starts_with("M11.525") {
+    "star"
+  } else if path.starts_with("M14 9.536") {
+    "sprout"
+  } else {
+    path
+  }
+}
 
 // Reads the column of each row's "wanted" or "heard" mark in the chart, as in "2-3". A dash is the
 // column for never, and a question mark is a row that has no such mark.

@@ -2,7 +2,7 @@
 // run the page's JavaScript, whose numbers could differ from those of rules/links.tests.
 import test_tabs { BrowserTab, TabStorageArea, css, open_tab }
 
-import ./playing { charted, count_hedges, is_hedged, toggle }
+import ./playing { charted, count_hedges, is_hedged, score, tally_and_par, toggle }
 
 with test_tabs
 
@@ -16,14 +16,14 @@ fn open_with_saved(address: Str, area: TabStorageArea, key: Str, text: Str) -> B
 test "an old gift, whose number needs more than 32 bits, opens the same puzzle" {
   tab = open_tab("/?island=gift-279241048326")
   expect charted(tab, "wanted") == "-----6" and tab.texts(css("#map .name.blue")) == ["Fay"]
-  expect tab.texts(css(".tally > *")) == ["0 hedges", "Par 5"]
+  expect tally_and_par(tab) == ["0 hedges", "Par 5"]
 }
 
 test "an old link to an uncharted island opens the same puzzle" {
   tab = open_tab("/?island=choppy-4294967295")
   expect tab.texts(css(".rumors [role=tab] .eyes-blue")).join("") == "BCAC"
   expect tab.texts(css(".evenings span")).join("") == "544––5––––"
-  expect tab.texts(css(".tally > *")) == ["0 hedges", "Par 3"]
+  expect tally_and_par(tab) == ["0 hedges", "Par 3"]
   expect is_hedged(tab, "Cy from Ada") and tab.count(css(".plot[aria-disabled=true]")) == 4
   for rocks in ["Cy from Bo", "Ada from Eli", "Cy from Eli"] {
     expect tab.attribute("Hide {rocks}", "aria-disabled") == "true" and not is_hedged(tab, rocks)
@@ -64,8 +64,7 @@ test "every saved star is still there" {
     \}\}
     """
   tab = open_with_saved("/", :local, "record", record)
-  tab.click("All islands")
-  expect tab.texts(css(".score")) == ["20 of 20 solved, 20 stars"]
+  expect score(tab) == "20 of 20 solved, 20 stars"
 }
 
 test "saved hedges are planted again, but not twice, on rocks or for a stranger" {
@@ -73,7 +72,7 @@ test "saved hedges are planted again, but not twice, on rocks or for a stranger"
   (stony, stranger) = (`{"viewer":0,"hidden":2}`, `{"viewer":5,"hidden":0}`)
   drafts = "\{\"6\":[{open},{stony},{stranger},{open}]\}"
   tab = open_with_saved("/?island=6", :tab, "drafts", drafts)
-  expect is_hedged(tab, "Bo from Ada") and tab.texts(css(".tally > *")) == ["1 hedge", "Par 2"]
+  expect is_hedged(tab, "Bo from Ada") and tally_and_par(tab) == ["1 hedge", "Par 2"]
 }
 
 test "hedges that were saved for one tab outlast it, unless another has changed that puzzle since" {

@@ -1,9 +1,9 @@
 import random
 
 import ./almanac { levels }
+import ./any_puzzle { draw_rough_puzzle }
 import ./every_layout { every_best_layout, expect_true_par }
 import ./garden { Ground }
-import ./island { World, all_plots }
 
 fn plots(pairs: [(Int, Int)]) -> List<Plot> {
   pairs.map(((viewer, hidden)) => Plot { viewer, hidden })
@@ -28,19 +28,7 @@ test "the search uses yews, and goes round rocks" {
 test "on any ground and with any rumors, it agrees with trying every layout" (seed: u32) {
   set_time_limit(120s)
   var rng = random.new(seed)
-  population = rng.between(3, 4)
-  var shuffled = all_plots(population)
-  rng.shuffle(edit shuffled)
-  ground = Ground {
-    population,
-    old_hedges: shuffled[..rng.below(2)],
-    rocks: shuffled[1..rng.between(1, 3)],
-  }
-
-  worlds: List<World> =
-    List.filled_by(rng.between(1, 3), _ => rng.between(1, 2.pow(population) - 1))
-  rough = Puzzle(worlds, Garden(ground, shuffled[3..rng.between(3, 6)]))
-
+  rough = draw_rough_puzzle(edit rng)
   puzzle = with_fewest_hedges(rough)
   expect rough.is_solved_by(puzzle.answer)
   if puzzle.par() > 0 { expect_true_par(puzzle) }

@@ -1,11 +1,11 @@
 import random { Rng }
 
 import ./almanac { levels }
+import ./any_puzzle { draw_rough_puzzle }
 import ./chain_law { schedule_by_law }
 import ./every_layout { every_best_layout }
 import ./fewest { with_fewest_hedges }
-import ./garden { Ground }
-import ./island { World, all_plots }
+import ./island { all_plots }
 import ./place { Place }
 
 fn toggled(planted: [Plot], plot: Plot) -> List<Plot> {
@@ -114,12 +114,6 @@ test "and on generated puzzles and gifts, with the largest searches" {
 test "and on any ground, with any rumors" (seed: u32) {
   set_time_limit(120s)
   var rng = random.new(seed)
-  population = rng.between(3, 4)
-  var shuffled = all_plots(population)
-  rng.shuffle(edit shuffled)
-  ground = Ground { population, old_hedges: shuffled[..rng.below(3)], rocks: shuffled[2..3] }
-  worlds: List<World> =
-    List.filled_by(rng.between(1, 3), _ => rng.between(1, 2.pow(population) - 1))
-  rough = Puzzle(worlds, Garden(ground, shuffled[3..rng.between(3, 6)]))
+  rough = draw_rough_puzzle(edit rng)
   expect_good_advice(with_fewest_hedges(rough), edit rng)
 }

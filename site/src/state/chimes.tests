@@ -1,7 +1,7 @@
 import random
-import test_tabs { BrowserTab, css, open_blank_tab, open_tab, role, wait }
+import test_tabs { css, open_blank_tab, open_tab, wait }
 
-import ../playing { let_days_pass, toggle }
+import ../playing { let_days_pass, sky }
 import ../rules/cast { Person, name_of }
 import ../rules/chain_law { schedule_by_law }
 import ../rules/design { Design }
@@ -23,8 +23,6 @@ fn notes_during(step: fn()) -> List<Text> {
     Person.all.first_where(it => it.note == call.args.note)?.title else "nobody's"
   })
 }
-
-fn sky(tab: BrowserTab) -> Text { tab.texts(css(".sky"))[0] }
 
 test "as the days pass, each evening plays the notes of those who ring on it" {
   tab = open_tab("/?island=1")

@@ -1,6 +1,6 @@
 import test_tabs { css, open_tab, wait }
 
-import ../playing { count_hedges, is_hedged, let_days_pass, plant_answer, toggle }
+import ../playing { count_hedges, is_hedged, let_days_pass, plant_answer, score, toggle }
 import ../rules/place { Place }
 
 with test_tabs
@@ -11,25 +11,22 @@ test "a star needs par, and isn't lost by doing worse later" {
   toggle(tab, "Bo from Cy")
   let_days_pass(tab)
   expect tab.is_visible("For a star, do it with 1 hedge.")
-  tab.click("All islands")
-  expect tab.texts(css(".score")) == ["1 of 20 solved, 0 stars"]
-  tab.click("Close")
+  expect score(tab) == "1 of 20 solved, 0 stars"
 
   for _ in 0..2 {
     toggle(tab, "Bo from Cy")
     let_days_pass(tab)
   }
 
+  expect score(tab) == "1 of 20 solved, 1 star"
   tab.click("All islands")
-  expect tab.texts(css(".score")) == ["1 of 20 solved, 1 star"]
   expect tab.texts(css(".tile.star strong")) == ["1"]
 }
 
 test "a wrong answer earns nothing" {
   tab = open_tab("/")
   let_days_pass(tab)
-  tab.click("All islands")
-  expect tab.texts(css(".score")) == ["0 of 20 solved, 0 stars"]
+  expect score(tab) == "0 of 20 solved, 0 stars"
 }
 
 test "a hedge that's cut after a win earns no star until the bells have been heard again" {
@@ -73,8 +70,7 @@ test "tabs that win at the same time keep each other's stars, and their own hedg
 
   first.reload()
   expect count_hedges(first) == 1
-  first.click("All islands")
-  expect first.texts(css(".score")) == ["2 of 20 solved, 2 stars"]
+  expect score(first) == "2 of 20 solved, 2 stars"
 }
 
 test "a new visit starts at the first puzzle that isn't solved" {
@@ -110,8 +106,7 @@ test "the whole game can be played through" {
     if i + 1 < levels.size { tab.click("Sail on") }
   }
 
-  tab.click("All islands")
-  expect tab.texts(css(".score")) == ["20 of 20 solved, 20 stars"]
+  expect score(tab) == "20 of 20 solved, 20 stars"
 }
 
 test "an uncharted island has a link that gives the same puzzle, and leads on to another" {

@@ -1,8 +1,8 @@
-import test_tabs { BrowserTab, css, open_blank_tab, open_tab, role }
+import test_tabs { BrowserTab, css, role }
 
 import ../playing {
-  charted, count_crosses, count_hedges, draw, hold, is_crossed, is_hedged, let_days_pass, move_to,
-  open_with, toggle, toggle_crosses,
+  caption, charted, count_crosses, count_hedges, draw, hold, is_crossed, is_hedged, let_days_pass,
+  open_touch_tab, open_with, score, tally, toggle, toggle_crosses,
 }
 import ../rules/layout { Point, on_plot, spot }
 
@@ -11,10 +11,6 @@ with test_tabs
 const bo_from_ada = Plot { viewer: 0, hidden: 1 }
 const cy_from_ada = Plot { viewer: 0, hidden: 2 }
 const both = [on_plot(6, bo_from_ada, 0.0), on_plot(6, cy_from_ada, 0.0)]
-
-fn tally(tab: BrowserTab) -> Text { tab.texts(css(".tally strong"))[0] }
-
-fn caption(tab: BrowserTab) -> Text { tab.texts(css(".caption"))[0] }
 
 fn is_pencil_on(tab: BrowserTab) -> Bool { tab.is_checked(role(:switch, "Pencil")) }
 
@@ -30,8 +26,7 @@ test "a cross isn't a hedge, refuses one, and doesn't cost the star" {
 
   toggle(tab, "Bo from Ada")
   let_days_pass(tab)
-  tab.click("All islands")
-  expect tab.texts(css(".score")) == ["1 of 20 solved, 1 star"]
+  expect score(tab) == "1 of 20 solved, 1 star"
 }
 
 test "a cross changes no bell, and neither making it nor rubbing it out rewinds the days" {
@@ -149,9 +144,7 @@ test "a screen reader can make a cross, and is told of it" {
 }
 
 test "a pencil stroke shows as it's drawn, and makes no cross if it's interrupted" {
-  tab = open_blank_tab()
-  tab.add_touch_screen()
-  tab.visit("/?island=18")
+  tab = open_touch_tab("/?island=18")
   tab.tap("Pencil")
   tab.finger_down(css("#map"), both[0].x, both[0].y)
   tab.finger_move(css("#map"), both[1].x, both[1].y)
@@ -162,9 +155,7 @@ test "a pencil stroke shows as it's drawn, and makes no cross if it's interrupte
 
 test "on a touch screen, the tools cover no islander or wanted bell" {
   set_time_limit(120s)
-  tab = open_blank_tab()
-  tab.add_touch_screen()
-  tab.visit("/?island=18")
+  tab = open_touch_tab("/?island=18")
   for (width, height) in [
     (340, 700), (390, 800), (768, 1024), (844, 390), (900, 600), (1180, 820),
   ] {

@@ -2,7 +2,7 @@ import test_tabs { BrowserTab, css, open_tab, wait }
 
 import ../playing {
   answers, ask, count_crosses, count_hedges, follow_gardener, hold, is_hedged, let_days_pass,
-  open_with, toggle, toggle_crosses,
+  open_with, score, toggle, toggle_crosses,
 }
 
 with test_tabs
@@ -100,9 +100,7 @@ test "a best layout has one answer, and its win hides the button" {
 
   let_days_pass(tab)
   expect tab.count(css("#ask")) == 0 and answers(tab).size == 1
-  tab.click("All islands")
-  expect tab.texts(css(".score")) == ["1 of 20 solved, 1 star"]
-  tab.click("Close")
+  expect score(tab) == "1 of 20 solved, 1 star"
   tab.click("Cut all hedges")
   expect tab.is_visible("Ask the gardener")
 }
@@ -168,8 +166,7 @@ test "a held key asks once" {
   expect answers(tab) == ["1 to plant."] and tab.is_disabled("Undo")
   toggle(tab, "Cy from Ada")
   tab.click("Never")
-  tab.click("All islands")
-  expect tab.texts(css(".score")) == ["1 of 20 solved, 1 star"]
+  expect score(tab) == "1 of 20 solved, 1 star"
 }
 
 test "the keyboard can do it all, and a key that's held on Do it asks nothing more" {

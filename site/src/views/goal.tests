@@ -1,6 +1,6 @@
 import test_tabs { css, open_tab, wait }
 
-import ../playing { charted, let_days_pass, toggle }
+import ../playing { charted, let_days_pass, sky, tally_and_par, toggle }
 
 with test_tabs
 
@@ -8,10 +8,10 @@ test "the bells ring an evening at a time, on the map and in the chart" {
   tab = open_tab("/")
   expect charted(tab, "wanted") == "2-3"
   toggle(tab, "Bo from Ada")
-  expect tab.texts(css(".tally > *")) == ["1 hedge", "Par 1"]
+  expect tally_and_par(tab) == ["1 hedge", "Par 1"]
 
   tab.click("Let the days pass")
-  expect tab.texts(css(".sky")) == ["Evening 1"]
+  expect sky(tab) == "Evening 1"
   expect charted(tab, "heard") == "???" and tab.count(css(".ringing")) == 0
   wait(1200ms)
   expect charted(tab, "heard") == "2??"
@@ -21,7 +21,7 @@ test "the bells ring an evening at a time, on the map and in the chart" {
   expect tab.texts(css(".rung")) == ["2"] and tab.count(css(".verdict")) == 0
   wait(1100ms)
   expect charted(tab, "heard") == "2-3"
-  expect tab.is_visible("Right on schedule!") and tab.texts(css(".sky")) == ["Ever after"]
+  expect tab.is_visible("Right on schedule!") and sky(tab) == "Ever after"
   expect tab.count(css(".flower")) > 0
 }
 
@@ -44,7 +44,7 @@ test "changing a hedge while the days pass goes back to the first morning" {
   wait(1200ms)
   if each(true, false) { toggle(tab, "Cy from Ada") } else { tab.click("Undo") }
   wait(10s)
-  expect tab.texts(css(".sky")) == ["Day 1"]
+  expect sky(tab) == "Day 1"
   expect charted(tab, "heard") == "???" and tab.count(css(".verdict")) == 0
 }
 

@@ -1,7 +1,10 @@
 import random
-import test_tabs { BrowserTab, css, open_blank_tab, open_tab, wait }
+import test_tabs { BrowserTab, css, open_tab, wait }
 
-import ../playing { count_crosses, count_hedges, draw, hold, is_hedged, move_to, toggle }
+import ../playing {
+  caption, count_crosses, count_hedges, draw, hold, is_hedged, move_to, open_touch_tab, tally,
+  toggle, touch,
+}
 import ../rules/layout { Point, bearing, on_plot }
 
 with test_tabs
@@ -15,13 +18,13 @@ test "a hedge closes one line of sight, and leaves the opposite one open" {
   toggle(tab, "Bo from Ada")
   expect tab.count(css(".sight")) == 5
   expect tab.attribute(css(".blocked"), "data-line") == "Ada to Bo"
-  expect tab.texts(css(".caption")) == ["This hedge hides Bo from Ada."]
+  expect caption(tab) == "This hedge hides Bo from Ada."
 }
 
 test "a click plants a hedge, and another cuts it" {
   tab = open_tab("/")
   move_to(tab, bo_from_ada)
-  expect tab.texts(css(".caption")) == ["A hedge here would hide Bo from Ada."]
+  expect caption(tab) == "A hedge here would hide Bo from Ada."
   draw(tab, [bo_from_ada])
   expect is_hedged(tab, "Bo from Ada") and count_hedges(tab) == 1
   draw(tab, [bo_from_ada])
@@ -55,10 +58,7 @@ test "so does a line from one's name to the other's" {
 }
 
 test "a finger can tap and draw" {
-  tab = open_blank_tab()
-  tab.add_touch_screen()
-  tab.resize(390, 800)
-  tab.visit("/")
+  tab = open_touch_tab("/", width: 390)
   tab.tap("Hide Ada from Bo")
   expect is_hedged(tab, "Ada from Bo")
 
@@ -69,9 +69,7 @@ test "a finger can tap and draw" {
 }
 
 test "a second finger is ignored, and a stroke that's interrupted plants nothing" {
-  tab = open_blank_tab()
-  tab.add_touch_screen()
-  tab.visit("/")
+  tab = open_touch_tab("/")
   tab.finger_down(css("#map"), bo_from_ada.x, bo_from_ada.y)
   tab.finger_down(css("#map"), cy_from_ada.x, cy_from_ada.y, finger: 2)
   tab.finger_move(css("#map"), cy_from_ada.x + 2.0, cy_from_ada.y, finger: 2)
@@ -138,36 +136,29 @@ test "a tap opens an islander's beliefs just where they light up" {
   }
 }
 
+fn tap_at(tab: BrowserTab, point: Point, is_finger: Bool) {
+  if is_finger { touch(tab, point) } else { draw(tab, [point]) }
+}
+
 test "a tap high on the yews is theirs, though the next plot's middle is nearer" {
   is_finger = each(false, true)
-  tab = open_blank_tab()
-  if is_finger { tab.add_touch_screen() }
+  tab = if is_finger { open_touch_tab("/?island=20") } else { open_tab("/?island=20") }
   if is_finger { tab.resize(390, 844) } else { tab.resize(1366, 768) }
-  tab.visit("/?island=20")
 
   // The upper yew is 41 high, and its tip is 28 above where it stands.
   upper = on_plot(6, Plot { viewer: 1, hidden: 5 }, 0.33)
   on_yew = Point { x: upper.x, y: upper.y - 28.0 + 41.0 / 3.0 }
   tap_at(tab, on_yew, is_finger)
   expect tab.is_visible("The old yews can’t be cut.")
-  expect tab.texts(css(".tally strong")) == ["0 hedges"]
-  expect tab.texts(css(".caption")) == ["These old yews hide Fay from Bo, and can’t be cut."]
+  expect tally(tab) == "0 hedges"
+  expect caption(tab) == "These old yews hide Fay from Bo, and can’t be cut."
 
   tab.click("Pencil")
   tap_at(tab, on_yew, is_finger)
   expect count_crosses(tab) == 0
   tab.click("Pencil")
   tap_at(tab, on_plot(6, Plot { viewer: 1, hidden: 0 }, 0.0), is_finger)
-  expect is_hedged(tab, "Ada from Bo") and tab.texts(css(".tally strong")) == ["1 hedge"]
-}
-
-fn tap_at(tab: BrowserTab, point: Point, is_finger: Bool) {
-  if is_finger {
-    tab.finger_down(css("#map"), point.x, point.y)
-    tab.finger_up()
-  } else {
-    draw(tab, [point])
-  }
+  expect is_hedged(tab, "Ada from Bo") and tally(tab) == "1 hedge"
 }
 
 test "where a yew reaches under Ada's name, a click is for whichever shows" {
@@ -185,7 +176,7 @@ test "a click on the tip of a hedge cuts it" {
   tab = open_tab("/?island=18")
   toggle(tab, "Cy from Ada")
   draw(tab, [hedge_tip])
-  expect tab.texts(css(".tally strong")) == ["0 hedges"]
+  expect tally(tab) == "0 hedges"
 }
 
 test "a stroke from the tip of a hedge still goes by the plots' middles" {

@@ -1,6 +1,6 @@
 import test_tabs { BrowserTab, css, open_tab, role }
 
-import ../playing { charted, count_hedges, draw, listed, toggle }
+import ../playing { charted, count_hedges, draw, listed, sky, toggle }
 import ../rules/layout { spot }
 
 with test_tabs
@@ -45,13 +45,13 @@ test "stepping into a possibility that was ruled out shows the bell that would h
   tab = open_ada()
   tab.click(role(:tab, "2"))
   tab.click(css(".discard"))
-  expect tab.is_visible("What Bo would believe") and tab.texts(css(".sky")) == ["Evening 1"]
+  expect tab.is_visible("What Bo would believe") and sky(tab) == "Evening 1"
   expect tab.texts(css(".islander[aria-label='Bo, blue eyes'] .ringing")) == ["Blue!"]
   expect listed(tab, ".if-blue .possibility") == ["B"]
   expect charted(tab, "heard") == "2??" and tab.count(css(".truth")) == 0
 
   tab.click("Step out")
-  expect tab.is_visible("What Ada believes") and tab.texts(css(".sky")) == ["Evening 2"]
+  expect tab.is_visible("What Ada believes") and sky(tab) == "Evening 2"
 }
 
 test "daydreams nest, and a change to the hedges ends them all" {

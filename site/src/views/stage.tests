@@ -1,7 +1,7 @@
 import test_tabs { css }
 
-import ../playing { caption, draw, open_touch_tab, open_with, tally }
-import ../rules/layout { on_plot, spot }
+import ../playing { caption, draw, open_touch_tab, open_with, tally, touch }
+import ../rules/layout { center, on_plot, spot }
 
 with test_tabs
 
@@ -20,15 +20,12 @@ test "the caption says whose beliefs or imagination the map is showing" {
 
 test "a plot keeps its light and its caption after a finger lifts, until a tap elsewhere" {
   tab = open_touch_tab("/?island=9", width: 390, height: 844)
-  rocks = on_plot(6, Plot { viewer: 0, hidden: 3 }, 0.0)
-  tab.finger_down(css("#map"), rocks.x, rocks.y)
-  tab.finger_up()
+  touch(tab, on_plot(6, Plot { viewer: 0, hidden: 3 }, 0.0))
   expect tab.is_visible("Nothing grows on rocks.")
   expect tab.attribute(css(".aimed"), "aria-label") == "Hide Dot from Ada"
   expect caption(tab) == "Nothing grows here, so Ada will always see Dot."
 
-  tab.finger_down(css("#map"), 0.0, 0.0)
-  tab.finger_up()
+  touch(tab, center)
   expect tab.count(css(".aimed")) == 0 and caption(tab) == usual_caption
   expect tally(tab) == "0 hedges"
 }

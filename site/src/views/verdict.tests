@@ -1,6 +1,8 @@
-import test_tabs { BrowserTab, css, open_tab }
+import test_tabs { css, open_tab }
 
-import ../playing { charted, count_hedges, let_days_pass, toggle }
+import ../playing {
+  charted, count_hedges, let_days_pass, open_with, play, prize, sky, tally_and_par, toggle, verdict,
+}
 
 with test_tabs
 
@@ -29,7 +31,7 @@ test "the hedges have to suit every rumor" {
   expect tab.is_visible("In rumor 2, Ada never rang, but should ring on evening 3.")
 
   tab.click("Ask Ada why")
-  expect tab.is_visible("What Ada believes") and tab.texts(css(".sky")) == ["Evening 3"]
+  expect tab.is_visible("What Ada believes") and sky(tab) == "Evening 3"
   expect charted(tab, "wanted") == "32-3" and charted(tab, "heard") == "-3-4"
 
   toggle(tab, "Ada from Bo")
@@ -45,7 +47,7 @@ test "rocks and yews say why they can't be changed, and yews don't count as hedg
   expect tab.is_visible("Nothing grows on rocks.")
   toggle(tab, "Ada from Bo")
   expect tab.is_visible("The old yews can’t be cut.")
-  expect count_hedges(tab) == 3 and tab.texts(css(".tally > *")) == ["0 hedges", "Par 2"]
+  expect count_hedges(tab) == 3 and tally_and_par(tab) == ["0 hedges", "Par 2"]
 }
 
 test "leaving a large island in the middle of things leaves nothing behind" {
@@ -55,7 +57,7 @@ test "leaving a large island in the middle of things leaves nothing behind" {
   tab.click("Need a hint?")
   tab.click("Let the days pass")
   tab.click("Next puzzle")
-  expect tab.is_visible("Gossip") and tab.texts(css(".sky")) == ["Day 1"]
+  expect tab.is_visible("Gossip") and sky(tab) == "Day 1"
   expect tab.count(css("details[open]")) == 0 and charted(tab, "wanted") == "--544"
 }
 
@@ -93,58 +95,53 @@ test "the verdict names the first wrong bell, and asking why goes to the evening
   expect charted(tab, "heard") == "23-"
   expect tab.is_visible("Bo rang on evening 3, but should never ring.")
   tab.click("Ask Bo why")
-  expect tab.is_visible("What Bo believes") and tab.texts(css(".sky")) == ["Evening 3"]
+  expect tab.is_visible("What Bo believes") and sky(tab) == "Evening 3"
 }
 
 test "asking why goes to the earlier of the wanted evening and the real one" {
   tab = open_tab("/?island=1")
   tab.click("Never")
   tab.click("Ask Ada why")
-  expect charted(tab, "heard") == "122" and tab.texts(css(".sky")) == ["Evening 1"]
+  expect charted(tab, "heard") == "122" and sky(tab) == "Evening 1"
 
   toggle(tab, "Bo from Ada")
   toggle(tab, "Cy from Ada")
   tab.click("Never")
   tab.click("Ask Ada why")
-  expect charted(tab, "heard") == "3--" and tab.texts(css(".sky")) == ["Evening 2"]
+  expect charted(tab, "heard") == "3--" and sky(tab) == "Evening 2"
 }
-
-fn play(slug: Str, hedges: [Text]) -> BrowserTab {
-  tab = open_tab("/?island={slug}", browser: hedges.join(", "))
-  tab.click("Mute the bells")
-  for hides in hedges { toggle(tab, hides) }
-  tab.click("Never")
-  tab
-}
-
-fn has_star(tab: BrowserTab) -> Bool {
-  tab.count(css(".verdict.solved h3 svg")) == 1 and tab.count(css(".verdict p")) == 0
-}
-
-fn tally(tab: BrowserTab) -> List<Text> { tab.texts(css(".tally > *")) }
 
 test "an uncharted island's par is the fewest hedges that win it" {
-  choppy = play("choppy-19", ["Bo from Ada", "Cy from Ada"])
+  choppy = open_with("choppy-19", [])
+  play(choppy, ["Bo from Ada", "Cy from Ada"])
   expect choppy.texts(css(".evenings span")).join("") == "4––54–––45"
-  expect tally(choppy) == ["2 hedges", "Par 2"] and has_star(choppy)
+  expect tally_and_par(choppy) == ["2 hedges", "Par 2"]
+  expect prize(choppy) == "star" and verdict(choppy).is_empty()
 
-  stormy = play("stormy-1", ["Fay from Ada", "Eli from Cy", "Cy from Dot"])
-  expect tally(stormy) == ["3 hedges", "Par 3"] and has_star(stormy)
-  expect tally(open_tab("/?island=stormy-7")) == ["0 hedges", "Par 4"]
+  stormy = open_with("stormy-1", [])
+  play(stormy, ["Fay from Ada", "Eli from Cy", "Cy from Dot"])
+  expect tally_and_par(stormy) == ["3 hedges", "Par 3"]
+  expect prize(stormy) == "star" and verdict(stormy).is_empty()
+  expect tally_and_par(open_tab("/?island=stormy-7")) == ["0 hedges", "Par 4"]
 }
 
 test "the hedges that an island was made with earn no star if fewer would do" {
-  wasteful = play("choppy-9", ["Cy from Ada", "Cy from Eli", "Dot from Bo", "Bo from Cy"])
-  expect wasteful.is_visible("For a star, do it with 3 hedges.") and not has_star(wasteful)
+  wasteful = open_with("choppy-9", [])
+  play(wasteful, ["Cy from Ada", "Cy from Eli", "Dot from Bo", "Bo from Cy"])
+  expect wasteful.is_visible("For a star, do it with 3 hedges.") and prize(wasteful) == "nothing"
 
-  lean = play("choppy-9", ["Bo from Cy", "Cy from Dot", "Dot from Eli"])
-  expect tally(lean) == ["3 hedges", "Par 3"] and has_star(lean)
+  lean = open_with("choppy-9", [])
+  play(lean, ["Bo from Cy", "Cy from Dot", "Dot from Eli"])
+  expect tally_and_par(lean) == ["3 hedges", "Par 3"]
+  expect prize(lean) == "star" and verdict(lean).is_empty()
 }
 
 // The sender silenced three islanders with a loop of three hedges, where two are enough.
 test "a gift's par is the fewest hedges that win it" {
-  tab = play("gift-12811", ["Bo from Ada", "Ada from Bo"])
-  expect charted(tab, "wanted") == "---" and tally(tab) == ["2 hedges", "Par 2"] and has_star(tab)
+  tab = open_with("gift-12811", [])
+  play(tab, ["Bo from Ada", "Ada from Bo"])
+  expect charted(tab, "wanted") == "---" and tally_and_par(tab) == ["2 hedges", "Par 2"]
+  expect prize(tab) == "star" and verdict(tab).is_empty()
 }
 
 test "Undo stays with the rumor that's being looked at" {

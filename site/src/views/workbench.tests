@@ -1,6 +1,6 @@
 import test_tabs { css, open_tab, role }
 
-import ../playing { charted, count_hedges, let_days_pass, toggle }
+import ../playing { charted, count_hedges, let_days_pass, tally_and_par, toggle }
 
 with test_tabs
 
@@ -49,7 +49,7 @@ test "a friend gets the bells without the hedges" {
 
   friend = open_tab("/?{link.cut('?').1 else ""}", browser: "friend")
   expect charted(friend, "wanted") == "4-4545"
-  expect friend.texts(css(".tally > *")) == ["0 hedges", "Par 1"]
+  expect tally_and_par(friend) == ["0 hedges", "Par 1"]
   toggle(friend, "Bo from Eli")
   let_days_pass(friend)
   expect friend.is_visible("Right on schedule!")
