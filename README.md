@@ -153,13 +153,13 @@ A world or an islander has to belong to the island that it's used with, the gard
 - The chart, the map and the notebook agree with a plain model on every day of 17 islands (any_island.tests).
 - After each event of every page test, the ground and the rumor being played are the puzzle's own, and your own island is the one that's saved.
 - Two tabs that change your own island stay the same, and Undo and Redo go through every kind of change to it (own_island.tests).
-- Which hedges a puzzle opens with, as three tabs change, reload and close, agrees with a plain model (kept_hedges.tests).
+- Which hedges a puzzle opens with, as three tabs change, reload and close, agrees with a plain model (state/kept_hedges.tests).
 - Back and Forward open each island afresh with the tab's latest hedges, on random walks through Chromium's history that visit another site too, with its back/forward cache on (test/history.mjs).
 - The gardener agrees with a plain model that tries every layout, at each step from seven starts, with and without crosses, on every level, on six generated puzzles and gifts, and on drawn puzzles (rules/gardener.tests).
 - The gardener's answers and marks, what clears them, and that they're in view together on a phone (views/gardener.tests). What's there for a screen reader hasn't been tried with a real one.
 - Hedges, crosses, Undo, Redo and the bells agree with a plain model in random play (pencil.tests), and any stroke treats crosses as it would rocks (rules/stroke.tests).
 - The pencil's switch, its captions, and that crosses go when you leave (views/crosses.tests). What's there for a screen reader hasn't been tried with a real one. The colors of a cross and of the switch were only looked at.
-- Rule 11, with tabs that slept through a save, with full storage, and with three tabs against a plain model (help.tests).
+- Rule 11, with tabs that slept through a save, with full storage, and with three tabs against a plain model (state/help.tests).
 - A held Enter or Space acts once on every plot and islander of two levels (views/map.tests), and on the pencil and the gardener's buttons.
 - A click, a tap, or the default action in Chromium's accessibility tree does just what Enter does, on every plot and islander of four levels, with the pencil off and on (test/activation.mjs).
 - A tap, with its highlight, caption and focus, is for the plot that's drawn there. That's tried at the middle and the far ends of every plot of four levels, going by a picture of the map (test/taps.mjs).

@@ -112,7 +112,7 @@ test "the page agrees with a plain model on every day" {
   expect_every_day(island, rng.between(1, 2.pow(population) - 1), rng.below(population))
 }
 
-test "so does the longest notebook, of someone who sees nobody" {
+test "the longest notebook, of someone who sees nobody, agrees with a plain model on every day" {
   set_time_limit(120s)
   hedges = List.filled_by(5, hidden => Plot { viewer: 5, hidden })
   expect_every_day(Island { population: 6, hedges }, each(0b000001, 0b101010), 5)

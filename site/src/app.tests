@@ -1,15 +1,11 @@
 import test_tabs { css, open_tab }
 
-import ./playing { charted, count_hedges, let_days_pass, move_to, sky, toggle }
-import ./rules/layout { spot }
+import ./playing { charted, let_days_pass }
 
 with test_tabs
 
 test "the bells sound in a real browser without an error, and muting them is remembered" {
   tab = open_tab("/")
-
-  // Measuring something moves the test to Chromium, which has Web Audio.
-  expect tab.bounding_box(css("#map")).width > 0.0
   let_days_pass(tab)
   expect charted(tab, "heard") == "122" and tab.browser_messages().is_empty()
   tab.click("Mute the bells")
@@ -31,32 +27,6 @@ test "the largest puzzle, its verdict and a notebook fit any screen" {
   for part in ["html", ".top-bar", ".goal", ".notebook"] {
     expect not tab.overflows_horizontally(css(part))
   }
-}
-
-test "the shortcuts undo, redo, play and close" {
-  tab = open_tab("/")
-  toggle(tab, "Bo from Ada")
-  tab.press("ctrl+z")
-  expect count_hedges(tab) == 0
-  tab.press("ctrl+shift+z")
-  expect count_hedges(tab) == 1
-  tab.press("p")
-  expect sky(tab) == "Evening 1"
-  tab.press_in("Ada, blue eyes", "space")
-  expect tab.count(css(".notebook")) == 1
-  tab.press("escape")
-  expect tab.count(css(".notebook")) == 0
-}
-
-test "Escape drops a stroke that's half drawn" {
-  tab = open_tab("/")
-  move_to(tab, spot(3, 0))
-  tab.pointer_down()
-  move_to(tab, spot(3, 1))
-  expect count_hedges(tab) == 1
-  tab.press("escape")
-  tab.pointer_up()
-  expect count_hedges(tab) == 0
 }
 
 test "random play never breaks the page" {

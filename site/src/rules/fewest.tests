@@ -25,7 +25,7 @@ test "the search uses yews, and goes round rocks" {
   expect with_fewest_hedges(Puzzle([0b001], Garden(ground, ring))).par() == par
 }
 
-test "on any ground and with any rumors, it agrees with trying every layout" (seed: u32) {
+test "on any ground, with any rumors, the search agrees with trying every layout" (seed: u32) {
   set_time_limit(120s)
   var rng = random.new(seed)
   rough = draw_rough_puzzle(edit rng)
@@ -35,7 +35,7 @@ test "on any ground and with any rumors, it agrees with trying every layout" (se
   expect best_layouts(puzzle).map(layout => layout.planted) == every_best_layout(puzzle)
 }
 
-test "it lists every best layout of each level" {
+test "the search lists every best layout of each level" {
   set_time_limit(120s)
   puzzle = levels[each(0..levels.size)].puzzle()
   expect best_layouts(puzzle).map(layout => layout.planted) == every_best_layout(puzzle)

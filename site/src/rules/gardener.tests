@@ -104,14 +104,14 @@ test "on each level, the gardener agrees with a plain model all the way to a bes
   expect_good_advice(levels[number].puzzle(), edit rng)
 }
 
-test "and on generated puzzles and gifts, with the largest searches" {
+test "the gardener agrees with a plain model on generated puzzles and gifts, even the largest" {
   set_time_limit(120s)
   slug = each("calm-7", "choppy-9", "stormy-7", "stormy-201", "gift-12811", "gift-279241048326")
   var rng = random.new(slug.size)
   expect_good_advice(Place.read(slug)?.puzzle() else panic("that's no puzzle"), edit rng)
 }
 
-test "and on any ground, with any rumors" (seed: u32) {
+test "the gardener agrees with a plain model on any ground, with any rumors" (seed: u32) {
   set_time_limit(120s)
   var rng = random.new(seed)
   rough = draw_rough_puzzle(edit rng)

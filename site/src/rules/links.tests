@@ -80,7 +80,7 @@ fn digest_of_targets(weather: Text) -> Text {
   codec.hex(sha256.sha256(targets.join("\n"))).first_bytes(16)
 }
 
-test "whatever their answers, they keep their rumors, bells, rocks and yews" {
+test "whatever their answers, generated puzzles keep their rumors, bells, rocks and yews" {
   set_time_limit(120s)
   expect ["calm", "choppy", "stormy"].map(weather => digest_of_targets(weather))
     == ["3b62fccbccb2e649", "b3db9cf227180044", "ff0f2cd3fc53cffc"]
@@ -137,7 +137,7 @@ test "each gift of two or three people opens just when it needs planting, with a
   }
 }
 
-test "so does a gift of any size" (design: Design) {
+test "a gift of any size opens just when it needs planting, with a true par" (design: Design) {
   set_time_limit(120s)
   expect_opened_if_hedges_matter(design)
 }

@@ -40,7 +40,7 @@ fn outline(population: Population, who: Islander) -> List<Point> {
   List.filled_by(8, i => spot(population, who).toward(F64(i) * 0.785, 50.0))
 }
 
-test "it doesn't matter where on the two of them the line begins and ends" {
+test "a line between two islanders may begin and end anywhere on them" {
   ground = Ground { population: each(2..=6) }
   for plot in all_plots(ground.population) {
     for from in outline(ground.population, plot.viewer) {

@@ -5,7 +5,10 @@ test "a discovered puzzle needs planting, has bells, and has an answer that work
   expect_fair(each(Weather.calm, Weather.choppy, Weather.stormy), u32(each(0..20)))
 }
 
-test "so does the puzzle of any seed that a link could hold" (weather: Weather, seed: u32) {
+test "any seed's puzzle needs planting, has bells, and has an answer that works" (
+  weather: Weather,
+  seed: u32,
+) {
   expect_fair(weather, seed)
 }
 

@@ -1,6 +1,6 @@
 import test_tabs { BrowserTab, css, open_tab }
 
-import ../playing { open_with }
+import ../playing { charted, count_hedges, let_days_pass, open_with, sky, toggle }
 
 with test_tabs
 
@@ -41,4 +41,56 @@ test "winning the last level leads on to choppy seas" {
   expect tab.is_visible("Right on schedule!") and not tab.is_visible("Sail on")
   tab.click("Find an uncharted island")
   expect signpost(tab)[0] == "Uncharted · Choppy seas"
+}
+
+test "solving a puzzle leads to the next, which starts afresh, and Back returns" {
+  tab = open_tab("/?island=2")
+  toggle(tab, "Ada from Bo")
+  tab.press_in("Cy, brown eyes", "enter")
+  let_days_pass(tab)
+  tab.click("Sail on")
+  expect tab.is_visible("Slow news") and charted(tab, "wanted") == "343-"
+  expect count_hedges(tab) == 0 and tab.is_disabled("Undo") and charted(tab, "heard") == "????"
+  expect tab.count(css(".notebook")) == 0
+  tab.back()
+  expect tab.is_visible("Left in the dark") and charted(tab, "wanted") == "-23"
+}
+
+test "leaving a large island in the middle of things leaves nothing behind" {
+  tab = open_tab("/?island=15")
+  tab.click(css(".rumors [role=tab]:last-of-type"))
+  tab.press_in("Fay, brown eyes", "enter")
+  tab.click("Need a hint?")
+  tab.click("Let the days pass")
+  tab.click("Next puzzle")
+  expect tab.is_visible("Gossip") and sky(tab) == "Day 1"
+  expect tab.count(css("details[open]")) == 0 and charted(tab, "wanted") == "--544"
+}
+
+test "a bad link says so" {
+  tab = open_tab("/?island={each("0", "21", "atlantis")}")
+  expect tab.is_visible("That link doesn’t lead to an island, so here’s another.")
+  expect tab.is_visible("A little doubt")
+}
+
+// The first has no hedge, and the second has one that changes no bell.
+test "a gift with nothing to solve is a bad link, and leads to the first level that isn't solved" {
+  tab = open_tab("/?island=1")
+  toggle(tab, "Bo from Ada")
+  tab.click("Never")
+  tab.visit("/?island={each("gift-14", "gift-4107")}")
+  expect tab.is_visible("That link doesn’t lead to an island, so here’s another.")
+  expect tab.is_visible("Left in the dark") and tab.address() == "/?island=2"
+}
+
+test "a new visit starts at the first puzzle that isn't solved" {
+  tab = open_tab("/")
+  toggle(tab, "Bo from Ada")
+  let_days_pass(tab)
+  expect tab.is_visible("A little doubt")
+  expect open_tab("/").is_visible("Left in the dark")
+
+  tab.click("Sail on")
+  tab.back()
+  expect tab.is_visible("A little doubt")
 }

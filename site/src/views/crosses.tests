@@ -4,7 +4,7 @@ import ../playing {
   caption, charted, count_crosses, count_hedges, draw, hold, is_crossed, is_hedged, let_days_pass,
   open_touch_tab, open_with, score, tally, toggle, toggle_crosses,
 }
-import ../rules/layout { Point, on_plot, spot }
+import ../rules/layout { on_plot, spot }
 
 with test_tabs
 
@@ -151,28 +151,6 @@ test "a pencil stroke shows as it's drawn, and makes no cross if it's interrupte
   expect count_crosses(tab) == 2 and count_hedges(tab) == 0
   tab.cancel_touch()
   expect count_crosses(tab) == 0
-}
-
-test "on a touch screen, the tools cover no islander or wanted bell" {
-  set_time_limit(120s)
-  tab = open_touch_tab("/?island=18")
-  for (width, height) in [
-    (340, 700), (390, 800), (768, 1024), (844, 390), (900, 600), (1180, 820),
-  ] {
-    tab.resize(width, height)
-    tools = tab.bounding_box(css(".tools"))
-    for box in tab.bounding_boxes(css(".wish")) { expect not tools.overlaps(box) }
-    for circle in tab.bounding_boxes(css(".spotlight")) {
-      radius = circle.width / 2.0
-      middle = Point { x: circle.x + radius, y: circle.y + radius }
-      nearest = Point {
-        x: middle.x.clamp(tools.x, tools.x + tools.width),
-        y: middle.y.clamp(tools.y, tools.y + tools.height),
-      }
-
-      expect middle.distance_to(nearest) > radius
-    }
-  }
 }
 
 test "on a phone, a cross is large enough to see, on its own plot and over any arrowhead" {

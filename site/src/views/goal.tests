@@ -25,18 +25,6 @@ test "the bells ring an evening at a time, on the map and in the chart" {
   expect tab.count(css(".flower")) > 0
 }
 
-test "a wrong schedule is explained" {
-  tab = open_tab("/")
-  let_days_pass(tab)
-  expect charted(tab, "heard") == "122"
-  expect tab.is_visible("Ada rang on evening 1, but should ring on evening 2.")
-  toggle(tab, "Bo from Ada")
-  toggle(tab, "Ada from Bo")
-  let_days_pass(tab)
-  expect tab.is_visible("Ada never rang, but should ring on evening 2.")
-  expect tab.count(css(".flower")) == 0
-}
-
 test "changing a hedge while the days pass goes back to the first morning" {
   tab = open_tab("/")
   toggle(tab, "Bo from Ada")

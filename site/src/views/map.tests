@@ -3,7 +3,7 @@ import test_tabs { BrowserTab, css, open_tab, wait }
 
 import ../playing {
   caption, count_crosses, count_hedges, draw, hold, is_hedged, move_to, open_touch_tab, tally,
-  toggle, touch,
+  tally_and_par, toggle, touch,
 }
 import ../rules/layout { Point, bearing, on_plot }
 
@@ -51,7 +51,7 @@ test "a line from one islander to another hides the second from the first" {
   expect is_hedged(tab, "Bo from Cy") and count_hedges(tab) == 1
 }
 
-test "so does a line from one's name to the other's" {
+test "a line from one islander's name to another's hides the second from the first" {
   tab = open_tab("/?island=18")
   draw(tab, [spot(6, 1), spot(6, 5)].map(it => Point { x: it.x, y: it.y + 46.0 }))
   expect is_hedged(tab, "Fay from Bo") and count_hedges(tab) == 1
@@ -264,4 +264,13 @@ test "holding Space on the map doesn't scroll the page" {
   hold(tab, target, "space", repeats: 3)
   wait(1s)
   expect tab.bounding_box(css(".top-bar")).y == top
+}
+
+test "rocks and yews say why they can't be changed, and yews don't count as hedges" {
+  tab = open_tab("/?island=9")
+  toggle(tab, "Dot from Ada")
+  expect tab.is_visible("Nothing grows on rocks.")
+  toggle(tab, "Ada from Bo")
+  expect tab.is_visible("The old yews can’t be cut.")
+  expect count_hedges(tab) == 3 and tally_and_par(tab) == ["0 hedges", "Par 2"]
 }

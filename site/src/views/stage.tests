@@ -1,7 +1,7 @@
 import test_tabs { css }
 
 import ../playing { caption, draw, open_touch_tab, open_with, tally, touch }
-import ../rules/layout { center, on_plot, spot }
+import ../rules/layout { Point, center, on_plot, spot }
 
 with test_tabs
 
@@ -28,4 +28,26 @@ test "a plot keeps its light and its caption after a finger lifts, until a tap e
   touch(tab, center)
   expect tab.count(css(".aimed")) == 0 and caption(tab) == usual_caption
   expect tally(tab) == "0 hedges"
+}
+
+test "on a touch screen, the tools cover no islander or wanted bell" {
+  set_time_limit(120s)
+  tab = open_touch_tab("/?island=18")
+  for (width, height) in [
+    (340, 700), (390, 800), (768, 1024), (844, 390), (900, 600), (1180, 820),
+  ] {
+    tab.resize(width, height)
+    tools = tab.bounding_box(css(".tools"))
+    for box in tab.bounding_boxes(css(".wish")) { expect not tools.overlaps(box) }
+    for circle in tab.bounding_boxes(css(".spotlight")) {
+      radius = circle.width / 2.0
+      middle = Point { x: circle.x + radius, y: circle.y + radius }
+      nearest = Point {
+        x: middle.x.clamp(tools.x, tools.x + tools.width),
+        y: middle.y.clamp(tools.y, tools.y + tools.height),
+      }
+
+      expect middle.distance_to(nearest) > radius
+    }
+  }
 }

@@ -64,7 +64,7 @@ test "a tab that was left open doesn't erase what's been planted in another" {
   expect count_hedges(busy) == 3
 }
 
-test "nor does a tab that slept through the planting" {
+test "a tab that slept through another's planting doesn't erase it" {
   tab = open_tab("/?island=own")
   toggle(tab, "Dot from Cy")
   tab.store(:local, "design", "17179869870", is_heard: false)

@@ -2,10 +2,10 @@
 import random
 import test_tabs { BrowserTab, css, open_tab }
 
-import ./playing {
+import ../playing {
   answers, ask, follow_gardener, icon_in, is_hedged, open_with, play, prize, score, tally, verdict,
 }
-import ./rules/almanac { levels }
+import ../rules/almanac { levels }
 
 with test_tabs
 
@@ -175,7 +175,7 @@ data Standing {
   is_solved: Bool = false,
 }
 
-test "three tabs agree with a plain model, whoever asks, wins or reloads first" {
+test "three tabs' stars and help agree with a plain model, whoever asks, wins or reloads first" {
   set_time_limit(120s)
   var rng = random.new(each(0..4))
   var standings = ["Bo from Ada", "Ada from Bo", "Dot from Ada"].map(answer => Standing { answer })

@@ -2,7 +2,7 @@
 import random
 import test_tabs { BrowserTab, css, open_blank_tab, open_tab }
 
-import ./playing { count_hedges, is_hedged, let_days_pass, score, sky, tally, toggle }
+import ../playing { count_hedges, is_hedged, let_days_pass, score, sky, tally, toggle }
 
 with test_tabs
 
@@ -95,7 +95,7 @@ fn shown_in(tab: BrowserTab) -> List<Text> { plots.filter(plot => is_hedged(tab,
 // What the rules say of one tab. `own` has the layouts of the puzzles that it has changed.
 data Visitor { tab: BrowserTab, slug: Text, shown: List<Text>, own: Map<Text, List<Text>> = Map() }
 
-test "three tabs agree with a plain model, whatever they open, change or close" {
+test "three tabs' hedges agree with a plain model, whatever they open, change or close" {
   set_time_limit(120s)
   var rng = random.new(each(0..3))
   var latest = Map<Text, List<Text>>()
@@ -139,4 +139,15 @@ test "three tabs agree with a plain model, whatever they open, change or close" 
   for slug in slugs {
     expect shown_in(open_tab("/?island={slug}")) == (latest.get(slug) else [])
   }
+}
+
+test "hedges outlast a reload and a trip to another island" {
+  tab = open_tab("/?island=3")
+  toggle(tab, "Dot from Bo")
+  tab.reload()
+  tab.click("All islands")
+  tab.click("Full choir, not solved")
+  expect count_hedges(tab) == 0 and tab.count(css("dialog")) == 0
+  tab.back()
+  expect is_hedged(tab, "Dot from Bo") and count_hedges(tab) == 1
 }
