@@ -152,7 +152,7 @@ A world or an islander has to belong to the island that it's used with, the gard
 - Generating a puzzle ends, and gives one that has bells.
 - The chart, the map and the notebook agree with a plain model on every day of 17 islands (any_island.tests).
 - After each event of every page test, the ground and the rumor being played are the puzzle's own, and your own island is the one that's saved.
-- Two tabs that change your own island stay the same, and Undo and Redo go through every kind of change to it (own_island.tests).
+- Two tabs that change your own island stay the same, and Undo and Redo go through every kind of change to it (state/own_island.tests).
 - Which hedges a puzzle opens with, as three tabs change, reload and close, agrees with a plain model (state/kept_hedges.tests).
 - Back and Forward open each island afresh with the tab's latest hedges, on random walks through Chromium's history that visit another site too, with its back/forward cache on (test/history.mjs).
 - The gardener agrees with a plain model that tries every layout, at each step from seven starts, with and without crosses, on every level, on six generated puzzles and gifts, and on drawn puzzles (rules/gardener.tests).

@@ -72,7 +72,7 @@ pub const levels: List<Level> = [
     population: 5,
     blue: "A",
     answer: "AC",
-    old_hedges: "CD DE",
+    yews: "CD DE",
   },
   Level {
     chapter: :stony_ground,
@@ -92,7 +92,7 @@ pub const levels: List<Level> = [
     population: 6,
     blue: "AC",
     answer: "CD DE",
-    old_hedges: "BA CA FD",
+    yews: "BA CA FD",
     rocks: "AD AE CE",
   },
   Level {
@@ -103,7 +103,7 @@ pub const levels: List<Level> = [
     population: 6,
     blue: "BDE",
     answer: "BF EB FA",
-    old_hedges: "AD BC CD",
+    yews: "AD BC CD",
     rocks: "BA CA CF EA EF",
   },
   Level {
@@ -143,7 +143,7 @@ pub const levels: List<Level> = [
     population: 6,
     blue: "E AC",
     answer: "AB AD EC",
-    old_hedges: "FC",
+    yews: "FC",
     rocks: "BD DB",
   },
   Level {
@@ -154,7 +154,7 @@ pub const levels: List<Level> = [
     population: 6,
     blue: "CDF ABC",
     answer: "AB AC CE DF",
-    old_hedges: "DE",
+    yews: "DE",
     rocks: "AE BC BE",
   },
   Level {
@@ -192,7 +192,7 @@ pub const levels: List<Level> = [
     population: 6,
     blue: "AD CD CDE",
     answer: "AF CB EC FA",
-    old_hedges: "AC",
+    yews: "AC",
     rocks: "DB",
   },
   Level {
@@ -203,7 +203,7 @@ pub const levels: List<Level> = [
     population: 6,
     blue: "AEF ACD BCD",
     answer: "BC CD CE DA FA",
-    old_hedges: "BF",
+    yews: "BF",
     rocks: "CA DE EA",
   },
 ]

@@ -16,8 +16,8 @@ test "each level has the rocks and yews that are written down, and no plot has b
   for plot in all_plots(level.population) {
     word = name_of(plot.viewer).first_bytes(1) + name_of(plot.hidden).first_bytes(1)
     expect ground.rocks.has(plot) == level.rocks.contains(word)
-    expect ground.old_hedges.has(plot) == level.old_hedges.contains(word)
-    expect not (ground.rocks.has(plot) and ground.old_hedges.has(plot))
+    expect ground.yews.has(plot) == level.yews.contains(word)
+    expect not (ground.rocks.has(plot) and ground.yews.has(plot))
   }
 }
 

@@ -14,7 +14,7 @@ pub fn draw_rough_puzzle(edit rng: Rng) -> Puzzle {
   yew_count = rng.below(3)
   ground = Ground {
     population,
-    old_hedges: shuffled[..yew_count],
+    yews: shuffled[..yew_count],
     rocks: shuffled[yew_count..rng.between(yew_count, 3)],
   }
 

@@ -1,5 +1,5 @@
-// An island that a player has made, and the number that stands for it in a link. It's a number so
-// that the friend who gets the link can't read the answer off it.
+// A design is the people, eyes and hedges that a player has chosen. Their own island has one, and a
+// gift is one that they've sent. It's sent as a number, so the friend can't read the answer off it.
 import ./fewest { has_true_par, with_fewest_hedges }
 import ./forecast { Forecast }
 import ./garden { Garden, Ground }

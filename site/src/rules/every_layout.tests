@@ -6,7 +6,7 @@ import ./puzzle { Puzzle }
 pub fn expect_true_par(puzzle: Puzzle) {
   ground = puzzle.answer.ground
   open = all_plots(ground.population).filter(plot => ground.is_open(plot))
-  var island = Island { population: ground.population, hedges: ground.old_hedges }
+  var island = Island { population: ground.population, hedges: ground.yews }
   expect not can_solve(puzzle, edit island, open, puzzle.par() - 1)
   expect can_solve(puzzle, edit island, puzzle.answer.planted, puzzle.par())
 }
@@ -33,7 +33,7 @@ pub fn every_best_layout(puzzle: Puzzle) -> List<List<Plot>> {
   ground = puzzle.answer.ground
   open = all_plots(ground.population).filter(plot => ground.is_open(plot))
   choices(open, puzzle.par()).filter(planted => {
-    island = Island { population: ground.population, hedges: ground.old_hedges + planted }
+    island = Island { population: ground.population, hedges: ground.yews + planted }
     puzzle.worlds.all(world => schedule_by_law(island, world) == puzzle.wanted.bells[world])
   })
 }

@@ -16,7 +16,7 @@ pub spec fn has_true_par(puzzle: Puzzle) -> Bool {
     every attempt: Forecast {
       if rival.ground == puzzle.answer.ground
           and attempt.island.population == rival.ground.population
-          and attempt.island.hedges == rival.ground.old_hedges + rival.planted
+          and attempt.island.hedges == rival.ground.yews + rival.planted
           and every world in puzzle.worlds { attempt.bells[world] == puzzle.wanted.bells[world] } {
         rival.planted.size >= puzzle.par()
       }
@@ -34,7 +34,7 @@ pub spec fn wins(puzzle: Puzzle, island: Island) -> Bool {
 
 pub spec fn is_island_of(island: Island, layout: Garden) -> Bool {
   island.population == layout.ground.population
-    and island.hedges == layout.ground.old_hedges + layout.planted
+    and island.hedges == layout.ground.yews + layout.planted
 }
 
 pub spec fn is_winner(puzzle: Puzzle, layout: Garden) -> Bool {

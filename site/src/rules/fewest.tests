@@ -18,7 +18,7 @@ test "a loop of six hedges, none of which is spare, gives way to a loop of two" 
 test "the search uses yews, and goes round rocks" {
   ring = plots([(0, 1), (1, 2), (2, 0)])
   (ground, par) = each(
-    (Ground { population: 3, old_hedges: plots([(1, 0)]) }, 1),
+    (Ground { population: 3, yews: plots([(1, 0)]) }, 1),
     (Ground { population: 3, rocks: plots([(1, 0), (0, 2), (2, 1)]) }, 3),
   )
 

@@ -16,7 +16,7 @@ spec fn are_free(garden: Garden, plots: [Plot]) -> Bool {
 // `rival` has the garden's yews and hedges, and any others that it has are on `open` plots.
 spec fn completes(rival: Island, garden: Garden, open: [Plot]) -> Bool {
   rival.population == garden.ground.population and every plot: Plot {
-    if garden.ground.old_hedges.has(plot) or garden.planted.has(plot) {
+    if garden.ground.yews.has(plot) or garden.planted.has(plot) {
       rival.hedges.has(plot)
     } else {
       open.has(plot) or not rival.hedges.has(plot)
@@ -45,7 +45,7 @@ proof fn par_is_true(puzzle: Puzzle, leanest: Puzzle, bare: Garden, open: [Plot]
     every attempt: Forecast {
       if rival.ground == bare.ground
           and attempt.island.population == rival.ground.population
-          and attempt.island.hedges == rival.ground.old_hedges + rival.planted
+          and attempt.island.hedges == rival.ground.yews + rival.planted
           and every world in puzzle.worlds { attempt.bells[world] == puzzle.wanted.bells[world] } {
         rival.planted.size >= count
       }

@@ -1,17 +1,17 @@
 // The hedges that a player has planted, and the ground that limits where they can go.
 import ./island { Island, Plot, Population, all_plots }
 
-// Old hedges can't be cut, and nothing grows on rocks.
-pub data Ground { population: Population, old_hedges: List<Plot> = [], rocks: List<Plot> = [] }
+// Yews can't be cut, and nothing grows on rocks.
+pub data Ground { population: Population, yews: List<Plot> = [], rocks: List<Plot> = [] }
 
 pub fn Ground.is_open(self, plot: Plot) -> Bool {
   // This is said without `Plot.fits`, which the garden's claims share with its code.
   claim result
     == (plot.viewer != plot.hidden
       and max(plot.viewer, plot.hidden) < @population
-      and every taken in @old_hedges + @rocks { taken != plot })
+      and every taken in @yews + @rocks { taken != plot })
 
-  plot.fits(@population) and not @old_hedges.has(plot) and not @rocks.has(plot)
+  plot.fits(@population) and not @yews.has(plot) and not @rocks.has(plot)
 }
 
 pub fn Ground.open_plots(self) -> List<Plot> {
@@ -20,13 +20,11 @@ pub fn Ground.open_plots(self) -> List<Plot> {
   all_plots(@population).filter(plot => @is_open(plot))
 }
 
-pub type Growth = bare | hedge | old_hedge | rocks
+pub type Growth = bare | hedge | yews | rocks
 
 pub type Garden { pub readonly ground: Ground, pub readonly planted: List<Plot> }
   claim every plot in @planted {
-    plot.fits(@ground.population)
-      and not @ground.rocks.has(plot)
-      and not @ground.old_hedges.has(plot)
+    plot.fits(@ground.population) and not @ground.rocks.has(plot) and not @ground.yews.has(plot)
   }
   // No hedge counts twice against par.
   claim every plot: Plot { @planted.count_of(plot) <= 1 }
@@ -60,18 +58,18 @@ pub fn Garden.set(edit self, plot: Plot, is_planted: Bool) {
 
 pub fn Garden.growth(self, plot: Plot) -> Growth {
   // The map draws a hedge just where the islanders' sight is blocked.
-  claim (result is :hedge | :old_hedge) == (@ground.old_hedges + @planted).has(plot)
+  claim (result is :hedge | :yews) == (@ground.yews + @planted).has(plot)
 
   // The player may change a plot just where the ground is open.
   claim if plot.fits(@ground.population) { (result is :bare | :hedge) == @ground.is_open(plot) }
 
   if @planted.has(plot) { return :hedge }
-  if @ground.old_hedges.has(plot) { return :old_hedge }
+  if @ground.yews.has(plot) { return :yews }
   if @ground.rocks.has(plot) { :rocks } else { :bare }
 }
 
 pub fn Garden.island(self) -> Island {
-  claim result.population == @ground.population and result.hedges == @ground.old_hedges + @planted
+  claim result.population == @ground.population and result.hedges == @ground.yews + @planted
 
-  Island { population: @ground.population, hedges: @ground.old_hedges + @planted }
+  Island { population: @ground.population, hedges: @ground.yews + @planted }
 }

@@ -46,7 +46,7 @@ fn plain_advice(puzzle: Puzzle, best: [List<Plot>], planted: [Plot], crosses: [P
 
 fn plain_hopeless_cut(puzzle: Puzzle, plot: Plot) -> Step? {
   ground = puzzle.answer.ground
-  island = Island { population: ground.population, hedges: ground.old_hedges + [plot] }
+  island = Island { population: ground.population, hedges: ground.yews + [plot] }
   for world in puzzle.worlds {
     for who, wanted in puzzle.wanted.bells[world] {
       if wanted is not none and schedule_by_law(island, world)[who] is none {

@@ -22,14 +22,14 @@ pub data Level {
   population: Population,
   blue: Text,
   answer: Text,
-  old_hedges: Text = "",
+  yews: Text = "",
   rocks: Text = "",
 }
 
 pub fn Level.puzzle(self) -> Puzzle {
   ground = Ground {
     population: @population,
-    old_hedges: read_plots(@old_hedges),
+    yews: read_plots(@yews),
     rocks: read_plots(@rocks),
   }
 

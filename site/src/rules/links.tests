@@ -30,7 +30,7 @@ fn opens(slug: Text) -> Text {
   puzzle = Place.read(slug)?.puzzle() else return "nothing"
   rumors = puzzle.worlds.map(world => spell_rumor(puzzle, world)).join(" ")
   ground = puzzle.answer.ground
-  (yews, rocks) = (spell_plots(ground.old_hedges), spell_plots(ground.rocks))
+  (yews, rocks) = (spell_plots(ground.yews), spell_plots(ground.rocks))
   "{rumors} answer({spell_plots(puzzle.answer.planted)}) yews({yews}) rocks({rocks})"
 }
 

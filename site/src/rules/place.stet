@@ -8,14 +8,18 @@ import ./voyage { Weather, discover }
 
 pub type LevelNumber = Int where 1 <= it <= levels.size
 
-pub type Place = level(LevelNumber) | voyage(weather: Weather, seed: u32) | gift(Design) | workshop
+pub type Place =
+  | level(LevelNumber)
+  | voyage(weather: Weather, seed: u32)
+  | gift(Design)
+  | own_island
 
 pub fn Place.slug(self) -> Text {
   match self {
     :level(number) => "{number}"
     :voyage(weather, seed) => "{weather.name}-{seed}"
     :gift(design) => "gift-{design.code()}"
-    :workshop => "own"
+    :own_island => "own"
   }
 }
 
@@ -27,7 +31,7 @@ pub fn Place.read(slug: Str) -> Place? {
     }
   }
 
-  if slug == "own" { return :workshop }
+  if slug == "own" { return :own_island }
   (kind, some(digits)) = slug.cut('-') else return :level(try LevelNumber.of(try slug.to_int()))
   number = try digits.to_int()
   if kind == "gift" {
@@ -42,13 +46,13 @@ pub fn Place.as_level(self) -> Level? {
   if self is :level(number) { levels[number - 1] } else { none }
 }
 
-// The workshop has no target.
+// The player's own island has no target.
 pub fn Place.puzzle(self) -> Puzzle? {
   match self {
     :level(number) => levels[number - 1].puzzle()
     :voyage(weather, seed) => discover(weather, seed)
     :gift(design) => design.puzzle()
-    :workshop => none
+    :own_island => none
   }
 }
 
@@ -74,7 +78,7 @@ pub fn Place.signpost(self) -> Signpost {
       title: "A friend’s island",
       brief: "Someone planted hedges that gave these bells, and then cut them down. Can you do it too?",
     }
-    :workshop => Signpost {
+    :own_island => Signpost {
       region: "Free play",
       title: "Your own island",
       brief: "Choose the people and plant what you like. The chart shows when they’ll ring.",

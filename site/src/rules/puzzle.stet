@@ -15,7 +15,7 @@ pub type Puzzle {
   claim not @worlds.is_empty() and every world in @worlds { world < @wanted.bells.size }
   // The target is what really happens with hedges that a player is allowed to plant.
   claim @wanted.island.population == @answer.ground.population
-  claim @wanted.island.hedges == @answer.ground.old_hedges + @answer.planted
+  claim @wanted.island.hedges == @answer.ground.yews + @answer.planted
 
 pub fn Puzzle.new(take worlds: List<World>, take answer: Garden) -> Puzzle {
   require not worlds.is_empty()

@@ -4,7 +4,7 @@ part of puzzle
 // The yews alone give the wanted bells.
 pub spec fn is_won_bare(puzzle: Puzzle) -> Bool {
   ground = puzzle.answer.ground
-  bare = Island { population: ground.population, hedges: ground.old_hedges }
+  bare = Island { population: ground.population, hedges: ground.yews }
   every world in puzzle.worlds {
     every who in 0..ground.population {
       puzzle.wanted.bells[world][who] == bell_by_law(bare, world, who)
@@ -33,7 +33,7 @@ proof fn any_part_wins(whole: Puzzle, piece: Puzzle) {
   claim every world in whole.worlds { piece.wanted.bells[world] == whole.wanted.bells[world] }
 
   ground = whole.answer.ground
-  bare = Island { population: ground.population, hedges: ground.old_hedges }
+  bare = Island { population: ground.population, hedges: ground.yews }
   prove every world in whole.worlds {
     every who in 0..ground.population {
       whole.wanted.bells[world][who] == bell_by_law(whole.wanted.island, world, who)

@@ -11,7 +11,7 @@ const bare = [
   Plot { viewer: 2, hidden: 1 },
 ]
 
-const ground = Ground { population: 3, old_hedges: [overgrown], rocks: [stony] }
+const ground = Ground { population: 3, yews: [overgrown], rocks: [stony] }
 
 fn all_crossed_out() -> Sketch {
   var sketch = Sketch(Garden(ground, [hedged]))

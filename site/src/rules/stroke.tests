@@ -65,8 +65,8 @@ test "the first plot decides whether a stroke plants or cuts" {
   expect drawn(Garden(Ground { population: 6 }, [row[1]]), along_row) == [row[1], row[0], row[2]]
 }
 
-test "a stroke passes over rocks and old hedges" {
-  ground = Ground { population: 6, old_hedges: [row[0]], rocks: [row[1]] }
+test "a stroke passes over rocks and yews" {
+  ground = Ground { population: 6, yews: [row[0]], rocks: [row[1]] }
   expect drawn(Garden(ground, []), along_row) == [row[2]]
   expect drawn(Garden(ground, [row[2]]), along_row) == []
 }
@@ -100,7 +100,7 @@ test "with the pencil, the first plot decides whether a stroke crosses out or ru
 test "a hedge counts as a pencil stroke's first plot, but rocks and yews don't" {
   ground = Ground { population: 6 }
   expect penciled(Garden(ground, [row[0]]), along_row, crosses: [row[1]]) == row[1..]
-  for closed in [Ground { ..ground, rocks: [row[0]] }, Ground { ..ground, old_hedges: [row[0]] }] {
+  for closed in [Ground { ..ground, rocks: [row[0]] }, Ground { ..ground, yews: [row[0]] }] {
     expect penciled(Garden(closed, []), along_row) == row[1..]
     expect penciled(Garden(closed, []), along_row, crosses: [row[1]]) == []
   }

@@ -44,5 +44,5 @@ fn pick_garden(edit rng: Rng, weather: Weather) -> Garden {
   hedges =
     rng.sample(plots.filter(plot => ranks[plot.viewer] < ranks[plot.hidden]), weather.hedges + 1)
   rocks = rng.sample(plots.filter(plot => not hedges.has(plot)), weather.rocks)
-  Garden(Ground { population, old_hedges: hedges[..1], rocks }, hedges[1..])
+  Garden(Ground { population, yews: hedges[..1], rocks }, hedges[1..])
 }

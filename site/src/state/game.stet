@@ -14,14 +14,14 @@ import ./drawing
 import ./help
 import ./kept_hedges
 import ./mind
+import ./own_island
 import ./stars
 import ./travel
-import ./workshop
 
 // What Undo keeps of each step.
 data Setup { garden: Garden, world: World }
 
-// These are set by `begin` as soon as the address has been read. The workshop has no puzzle.
+// `begin` sets these as soon as the address has been read. The player's own island has no puzzle.
 pub var puzzle: Puzzle? = none
 pub var sketch = Sketch(Garden(Ground { population: 3 }, []))
 pub var world: World = 1
@@ -88,8 +88,8 @@ fn adopt(take next: Setup) {
   // In a puzzle the eyes are just the rumor that's being looked at, which Undo leaves alone.
   if @puzzle is none { @world = next.world }
   days.rewind()
-  if travel.here == :workshop {
-    workshop.save()
+  if travel.here == :own_island {
+    own_island.save()
   } else {
     kept_hedges.save(travel.here, @garden.planted)
 
@@ -101,7 +101,7 @@ fn adopt(take next: Setup) {
 pub fn toggle(plot: Plot) {
   match @garden.growth(plot) {
     :rocks => toasts.show("Nothing grows on rocks.")
-    :old_hedge => toasts.show("The old yews can’t be cut.")
+    :yews => toasts.show("The old yews can’t be cut.")
     :bare if @sketch.crosses.has(plot) => toasts.show("You crossed that out.")
     :bare | :hedge => {
       var next = @garden

@@ -8,8 +8,8 @@ import ../rules/place { LevelNumber, Place }
 import ../rules/voyage { Weather }
 import ./game
 import ./kept_hedges
+import ./own_island
 import ./stars
-import ./workshop
 
 live slug = router.query("island")
 
@@ -47,7 +47,7 @@ fn arrive(take place: Place) {
   if @here.puzzle() is some(puzzle) {
     game.begin(puzzle, Garden(puzzle.answer.ground, kept_hedges.read(@here)), puzzle.worlds[0])
   } else {
-    workshop.open()
+    own_island.open()
   }
 }
 

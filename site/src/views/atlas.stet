@@ -52,7 +52,7 @@ view OpenSea(on.go) {
           if weather.rumors == 1 { "with rocks" } else { "{weather.rumors} rumors" }
         </button>
       }
-      <a class="tile open-sea" href={travel.link_to(:workshop)} on.click={on.go()}>
+      <a class="tile open-sea" href={travel.link_to(:own_island)} on.click={on.go()}>
         <strong>"Your own island"<Icon name={icons.shovel}/></strong>
         "Play freely, and share it"
       </a>

@@ -7,9 +7,9 @@ import ../state/game
 import ../state/travel
 import ./chart { BellChart }
 import ./gardener { Gardener }
+import ./own_island { Casting, Sharing }
 import ./rumors { Rumors }
 import ./verdict { Verdict }
-import ./workbench { Casting, Sharing }
 
 pub view GoalCard() {
   live signpost = travel.here.signpost()

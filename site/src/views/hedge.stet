@@ -17,7 +17,7 @@ pub view PlotArt(population: Population, plot: Plot, growth: Growth, is_blooming
       <path class="sprouts" d="M{@bed}" pathLength="20.5"/>
     }
     :hedge => <Shrubs row={@row} is_blooming={is_blooming}/>
-    :old_hedge => <Yews row={[@row[0], @row[3]]}/>
+    :yews => <Yews row={[@row[0], @row[3]]}/>
     :rocks => <Rocks row={@row}/>
   }
 }

@@ -73,9 +73,9 @@ view PlotControl(plot: Plot) {
     role="checkbox"
     tabindex="0"
     aria-label="Hide {name_of(plot.hidden)} from {name_of(plot.viewer)}"
-    aria-checked={@growth is :hedge | :old_hedge}
+    aria-checked={@growth is :hedge | :yews}
     aria-describedby={description_ids(@is_crossed, advice.step?.plot == plot)}
-    aria-disabled={@is_off_limits or @growth is :rocks | :old_hedge}
+    aria-disabled={@is_off_limits or @growth is :rocks | :yews}
     on.click={drawing.click(event, :plot(plot))}
     on.keydown.enter={keys.tap_once(event, :plot(plot))}
     on.keydown.space.prevent={keys.tap_once(event, :plot(plot))}

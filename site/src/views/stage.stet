@@ -16,7 +16,7 @@ fn describe_plot(plot: Plot) -> Text {
     :bare if game.sketch.crosses.has(plot) => "You’ve ruled out hiding {hidden} from {viewer}."
     :bare => "A hedge here would hide {hidden} from {viewer}."
     :hedge => "This hedge hides {hidden} from {viewer}."
-    :old_hedge => "These old yews hide {hidden} from {viewer}, and can’t be cut."
+    :yews => "These old yews hide {hidden} from {viewer}, and can’t be cut."
     :rocks => "Nothing grows here, so {viewer} will always see {hidden}."
   }
 }

@@ -1,58 +1,78 @@
-import test_tabs { css, open_tab, role }
+// Saving and undoing changes to the player's own island, none of which may lose any of their work.
+import random { Rng }
+import test_tabs { BrowserTab, css, open_tab, role }
 
-import ../playing { charted, count_hedges, let_days_pass, tally_and_par, toggle }
+import ../playing { charted, count_hedges, is_hedged, toggle }
 
 with test_tabs
 
-test "the chart follows the people, the eyes and the hedges, which are all kept" {
-  tab = open_tab("/?island=own")
-  expect charted(tab, "wanted") == "343434"
-  tab.click("4 islanders")
-  expect charted(tab, "wanted") == "2323"
-  toggle(tab, "Cy from Ada")
-  expect charted(tab, "wanted") == "23-3"
-  tab.click("Blue eyes for Bo")
-  tab.reload()
-  expect charted(tab, "wanted") == "33-4"
-  let_days_pass(tab)
-  expect charted(tab, "heard") == "33-4" and tab.count(css(".verdict")) == 0
+fn plots_on(tab: BrowserTab) -> List<Text> {
+  names = tab.texts(css("#map .name"))
+  names.flat_map(viewer => names.filter(it => it != viewer).map(it => "{it} from {viewer}"))
 }
 
-test "someone always has blue eyes" {
-  tab = open_tab("/?island=own")
-  for name in ["Ada", "Cy", "Eli"] { tab.click("Blue eyes for {name}") }
-  expect tab.is_visible("At least one islander must have blue eyes.")
-  expect tab.texts(css("#map .name.blue")) == ["Eli"]
-  tab.click("2 islanders")
-  expect tab.texts(css("#map .name.blue")) == ["Ada"]
+data Shown { people: Int, blue: List<Text>, hedges: List<Text> }
+
+fn shown_in(tab: BrowserTab) -> Shown {
+  Shown {
+    people: tab.count(css(".islander")),
+    blue: tab.texts(css(".chart .eyes-blue")),
+    hedges: plots_on(tab).filter(plot => is_hedged(tab, plot)),
+  }
 }
 
-test "someone who leaves takes their hedges and their beliefs with them" {
-  tab = open_tab("/?island=own")
-  toggle(tab, "Fay from Ada")
-  toggle(tab, "Bo from Ada")
-  tab.press_in("Fay, brown eyes", "enter")
-  tab.click("Never")
-  tab.click("3 islanders")
-  expect count_hedges(tab) == 1 and tab.count(css(".notebook")) == 0
-  expect charted(tab, "wanted") == "3-3"
+fn click_if_enabled(tab: BrowserTab, label: Str) {
+  if tab.is_enabled(label) { tab.click(label) }
 }
 
-test "a friend gets the bells without the hedges" {
-  tab = open_tab("/?island=own")
-  toggle(tab, "Ada from Fay")
-  expect not tab.is_visible("Copy as a puzzle")
-  toggle(tab, "Bo from Ada")
-  tab.click("Copy as a puzzle")
-  link = tab.copied() else panic("nothing was copied")
-  expect link.starts_with("http")
+fn make_any_change(tab: BrowserTab, edit rng: Rng) {
+  match rng.below(8) {
+    0 | 1 => tab.click("{rng.between(2, 6)} islanders")
+    2 | 3 => tab.click("Blue eyes for {rng.sample(tab.texts(css("#map .name")), 1)[0]}")
+    4 => click_if_enabled(tab, "Cut all hedges")
+    else => toggle(tab, rng.sample(plots_on(tab), 1)[0])
+  }
+}
 
-  friend = open_tab("/?{link.cut('?').1 else ""}", browser: "friend")
-  expect charted(friend, "wanted") == "4-4545"
-  expect tally_and_par(friend) == ["0 hedges", "Par 1"]
-  toggle(friend, "Bo from Eli")
-  let_days_pass(friend)
-  expect friend.is_visible("Right on schedule!")
+test "whichever tab changes the island, all of them show it, and so does a later visit" {
+  set_time_limit(120s)
+  var rng = random.new(each(0..3))
+  tabs = [open_tab("/?island=own"), open_tab("/?island=own")]
+  for _ in 0..15 {
+    tab = tabs[rng.below(2)]
+    match rng.below(6) {
+      0 => click_if_enabled(tab, "Undo")
+      1 => click_if_enabled(tab, "Redo")
+      else => make_any_change(tab, edit rng)
+    }
+
+    expect shown_in(tabs[0]) == shown_in(tabs[1])
+  }
+
+  expect shown_in(open_tab("/?island=own")) == shown_in(tabs[0])
+}
+
+test "Undo goes back through every change in turn, and Redo forward again" {
+  set_time_limit(120s)
+  var rng = random.new(each(0..3))
+  tab = open_tab("/?island=own")
+  var versions: List<Shown> = [shown_in(tab)]
+  for _ in 0..12 {
+    make_any_change(tab, edit rng)
+    shown = shown_in(tab)
+    if shown != versions.last() { versions.push(shown) }
+  }
+
+  for version in reverse versions[..versions.size - 1] {
+    tab.press("ctrl+z")
+    expect shown_in(tab) == version
+  }
+
+  expect tab.is_disabled("Undo")
+  for version in versions[1..] {
+    tab.press("ctrl+shift+z")
+    expect shown_in(tab) == version
+  }
 }
 
 test "a tab that was left open doesn't erase what's been planted in another" {

@@ -6,8 +6,8 @@ import widgets/toasts
 import ../rules/cast { name_of }
 import ../rules/island { eye_color }
 import ../state/game
+import ../state/own_island
 import ../state/travel
-import ../state/workshop
 
 pub view Casting() {
   <div class="setting" role="group" aria-label="Islanders">
@@ -18,7 +18,7 @@ pub view Casting() {
           class="small size"
           aria-label="{population} islanders"
           aria-pressed={population == game.population}
-          on.click={workshop.resize(population)}
+          on.click={own_island.resize(population)}
         >
           "{population}"
         </button>
@@ -34,7 +34,7 @@ pub view Casting() {
           class="small eyes-{color.name}"
           aria-label="Blue eyes for {name_of(who)}"
           aria-pressed={color == :blue}
-          on.click={workshop.change_eyes(who)}
+          on.click={own_island.change_eyes(who)}
         >
           {name_of(who)}
         </button>
@@ -44,7 +44,7 @@ pub view Casting() {
 }
 
 pub view Sharing() {
-  live link = travel.link_to(:gift(workshop.design))
+  live link = travel.link_to(:gift(own_island.design))
 
   action copy_link() {
     skip if running
@@ -59,7 +59,7 @@ pub view Sharing() {
     }
   }
 
-  if not workshop.design.needs_planting() {
+  if not own_island.design.needs_planting() {
     <p class="muted">
       "Once your hedges change the bells, you can send this island to a friend as a puzzle."
     </p>

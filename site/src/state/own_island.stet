@@ -19,7 +19,7 @@ pub live design = Design {
 }
 
 // A change saves the whole island, so a tab that showed an older one would erase newer work.
-tested claim if travel.here == :workshop { @design.code() == @saved_design.code() }
+tested claim if travel.here == :own_island { @design.code() == @saved_design.code() }
 
 pub fn open() {
   game.begin(none, @saved_design.garden(), @saved_design.world)
@@ -35,7 +35,7 @@ pub fn save() {
 task follow_other_tabs {
   restart on @saved_design
 
-  if travel.here == :workshop and @saved_design.code() != @design.code() { open() }
+  if travel.here == :own_island and @saved_design.code() != @design.code() { open() }
 }
 
 fn change_to(next: Design) { game.change(next.garden(), next.world) }
