@@ -61,7 +61,7 @@ pub fn with_fewest_hedges(puzzle: Puzzle) -> Puzzle {
   claim every world in puzzle.worlds { result.wanted.bells[world] == puzzle.wanted.bells[world] }
 
   (bare, open) = (Garden(puzzle.answer.ground, []), puzzle.answer.ground.open_plots())
-  for count in 0..puzzle.par() {
+  for count in 0..puzzle.answer_size() {
     invariant needs_at_least(puzzle, bare, open, count)
 
     if completions(puzzle, bare, open, count).first() is some(layout) {
@@ -73,7 +73,7 @@ pub fn with_fewest_hedges(puzzle: Puzzle) -> Puzzle {
     }
   }
 
-  proof par_is_true(puzzle, puzzle, bare, open, puzzle.par())
+  proof par_is_true(puzzle, puzzle, bare, open, puzzle.answer_size())
   puzzle
 }
 

@@ -12,7 +12,7 @@ fn plots(pairs: [(Int, Int)]) -> List<Plot> {
 test "a loop of six hedges, none of which is spare, gives way to a loop of two" {
   ring = plots([(0, 1), (1, 2), (2, 3), (3, 4), (4, 5), (5, 0)])
   puzzle = Puzzle([0b100000], Garden(Ground { population: 6 }, ring)).without_spare_hedges()
-  expect puzzle.par() == 6 and with_fewest_hedges(puzzle).par() == 2
+  expect puzzle.answer_size() == 6 and with_fewest_hedges(puzzle).par() == 2
 }
 
 test "the search uses yews, and goes round rocks" {

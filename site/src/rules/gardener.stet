@@ -88,8 +88,8 @@ pub fn advise(puzzle: Puzzle, garden: Garden, crosses: [Plot]) -> Advice {
   }
 
   nearest = nearest_layouts(puzzle, garden)
-  aims = least_crossed(nearest, crosses)
-  prove every layout in aims { is_nearest(puzzle, garden, layout) }
+  goals = least_crossed(nearest, crosses)
+  prove every layout in goals { is_nearest(puzzle, garden, layout) }
   prove every rival: Garden {
     if is_nearest(puzzle, garden, rival) and avoids(rival, crosses) {
       any layout in nearest { avoids(layout, crosses) }
@@ -97,9 +97,9 @@ pub fn advise(puzzle: Puzzle, garden: Garden, crosses: [Plot]) -> Advice {
   }
 
   Advice {
-    to_cut: count_extra(garden, aims[0]),
-    to_plant: count_extra(aims[0], garden),
-    step: next_step(puzzle, garden, aims, crosses),
+    to_cut: count_extra(garden, goals[0]),
+    to_plant: count_extra(goals[0], garden),
+    step: next_step(puzzle, garden, goals, crosses),
   }
 }
 
@@ -150,23 +150,22 @@ fn count_crossed(layout: Garden, crosses: [Plot]) -> Int {
   layout.planted.count(plot => crosses.has(plot))
 }
 
-// Picks among the changes that any of the `nearest` layouts needs. Crossed-out plots come last.
-fn next_step(puzzle: Puzzle, garden: Garden, nearest: [Garden], crosses: [Plot]) -> Step? {
-  proved require every layout in nearest { layout.ground == garden.ground }
+// The `goals` are the least crossed of the nearest best layouts. This picks among the changes that
+// any of them needs, and crossed-out plots come last.
+fn next_step(puzzle: Puzzle, garden: Garden, goals: [Garden], crosses: [Plot]) -> Step? {
+  proved require every layout in goals { layout.ground == garden.ground }
   claim if result is none {
-    every layout in nearest { has_same_hedges(garden, layout) }
+    every layout in goals { has_same_hedges(garden, layout) }
   }
 
   claim if result is some(step) {
-    garden.ground.is_open(step.plot)
-      and is_truthful(step, puzzle, garden)
-      and any layout in nearest {
-        layout.planted.has(step.plot) != garden.planted.has(step.plot)
-      }
+    garden.ground.is_open(step.plot) and is_truthful(step, puzzle, garden) and any layout in goals {
+      layout.planted.has(step.plot) != garden.planted.has(step.plot)
+    }
   }
 
   plots = garden.ground.open_plots()
-    .filter(plot => nearest.any(layout => layout.planted.has(plot) != garden.planted.has(plot)))
+    .filter(plot => goals.any(layout => layout.planted.has(plot) != garden.planted.has(plot)))
   plot = try plots.min_by(it => {
     (crosses.has(it), rank(step_at(puzzle, garden, it).change), it.viewer, it.hidden)
   })

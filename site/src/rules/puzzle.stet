@@ -27,8 +27,12 @@ pub fn Puzzle.new(take worlds: List<World>, take answer: Garden) -> Puzzle {
   Puzzle { worlds, wanted: Forecast(answer.island()), answer }
 }
 
-// A level's answer is written with the fewest hedges, and fewest.stet finds any other puzzle's.
-pub fn Puzzle.par(self) -> Int { @answer.planted.size }
+// While a puzzle is being made, its answer may have more hedges than it needs.
+pub fn Puzzle.answer_size(self) -> Int { @answer.planted.size }
+
+// The fewest hedges that win. Ask this only of a finished puzzle: a level, whose answer is written
+// with the fewest, or one that `with_fewest_hedges` has returned.
+pub fn Puzzle.par(self) -> Int { @answer_size() }
 
 pub fn Puzzle.rumor_number(self, world: World) -> Int {
   1 + (@worlds.find(world) else panic("that world isn't in this puzzle"))
@@ -77,7 +81,7 @@ pub fn Puzzle.without_spare_hedges(self) -> Puzzle {
   claim result.answer.ground == @answer.ground
   claim every plot in result.answer.planted { @answer.planted.has(plot) }
   claim every world in @worlds { result.wanted.bells[world] == @wanted.bells[world] }
-  claim if is_won_bare(self) { result.par() == 0 }
+  claim if is_won_bare(self) { result.answer_size() == 0 }
 
   var leanest = self
   for i, plot in @answer.planted {

@@ -13,7 +13,7 @@ pub spec fn is_won_bare(puzzle: Puzzle) -> Bool {
 }
 
 pub proof fn no_hedges_is_bare(puzzle: Puzzle) {
-  claim if puzzle.par() == 0 { is_won_bare(puzzle) }
+  claim if puzzle.answer_size() == 0 { is_won_bare(puzzle) }
 
   prove every world in puzzle.worlds {
     every who in 0..puzzle.answer.ground.population {

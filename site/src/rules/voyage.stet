@@ -24,7 +24,7 @@ pub fn discover(weather: Weather, seed: u32) -> Puzzle {
     puzzle = rough.without_spare_hedges()
 
     // This goes by the trimmed answer and not the true par, since links that have been sent do.
-    if puzzle.par() >= weather.hedges - 1 { return with_fewest_hedges(puzzle) }
+    if puzzle.answer_size() >= weather.hedges - 1 { return with_fewest_hedges(puzzle) }
   }
 }
 
