@@ -1,4 +1,5 @@
 @import "stet/look";
+@import "./breakpoints.css";
 
 @palette { color: #1f7a45; gray: warm }
 
@@ -51,27 +52,6 @@
   --grass: #93b7ab;
   --palm: #6a8fa5;
   --soil: #8a8594;
-}
-
-main {
-  display: grid;
-  grid-template-columns: 22rem minmax(0, 1fr) 20rem;
-  align-items: start;
-  gap: 1rem;
-  max-width: 112rem;
-  margin-inline: auto;
-  padding: 0 1rem .5rem;
-}
-
-/* The panels grow with the browser's font size, so the widths at which they move aside do too. */
-@media (width < 73.75rem) {
-  main { grid-template-columns: 22rem minmax(0, 1fr) }
-}
-
-/* The goal and the gaps take 25rem, and stay beside the map while that leaves it 360 pixels. */
-@media (width < calc(25rem + 360px)) {
-  main { grid-template-columns: minmax(0, 1fr); gap: .5rem; padding-inline: .5rem }
-  main:has(.notebook) { padding-bottom: 44dvh }
 }
 
 h1, h2, h3 { font-family: var(--serif); letter-spacing: 0 }

@@ -8,6 +8,7 @@ import ../state/advice
 import ../state/game
 import ../state/keys
 import ../state/mind
+import ./notebook
 
 pub view Gardener(puzzle: Puzzle) {
   // This takes the focus if its button goes.
@@ -49,9 +50,7 @@ pub view Gardener(puzzle: Puzzle) {
 view AskButton() {
   fn ask() {
     advice.ask()
-
-    // At this width notebook.css lays the beliefs over the answers.
-    if Window.matches_media("(width < 73.75rem)") { mind.close() }
+    if notebook.covers_goal() { mind.close() }
 
     // On a phone, the map and the answers are brought into view together.
     if advice.viewer is not none { Window.scroll_into_view("map") }

@@ -16,8 +16,3 @@ header { display: grid; gap: .35rem }
 details { margin: 0; padding: 0; border: 0 }
 summary { padding: 0; font-weight: 400; color: var(--muted-foreground) }
 details p { padding-top: .3rem }
-
-/* On a phone, this keeps the map in view when the days are set going, or the gardener marks it. */
-@media (width < calc(25rem + 360px)) {
-  .controls { order: -1 }
-}

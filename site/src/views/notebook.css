@@ -68,21 +68,3 @@ h4 { margin: 0; font: 700 .82rem var(--font-sans) }
   border-top: 1.5px solid var(--wrong);
   rotate: -6deg;
 }
-
-/* With no room for a column of its own, it lies over the goal, or on a phone, below the map. */
-@media (width < 73.75rem) {
-  .notebook {
-    position: fixed;
-    z-index: 1;
-    inset: auto auto 0 1rem;
-    width: 22rem;
-    height: 70dvh;
-    align-content: start;
-    border-radius: 18px 18px 0 0;
-    box-shadow: 0 -6px 28px #04283a66;
-  }
-}
-
-@media (width < calc(25rem + 360px)) {
-  .notebook { left: 0; width: 100%; height: 43dvh; padding-top: .6rem }
-}

@@ -1,4 +1,5 @@
 // The card that shows what one islander still believes in, day by day.
+import browser
 import icons { Icon }
 import widgets/tabs
 
@@ -38,6 +39,12 @@ pub view Notebook() {
       <p>"The map now shows this possibility. Tap someone to see what they would believe in it."</p>
     }
   </aside>
+}
+
+// Whether the window is so narrow that breakpoints.css has laid the open notebook over the goal.
+pub fn covers_goal() -> Bool {
+  notebook = document.query_selector(".notebook") else return false
+  window.get_computed_style(notebook).get_property_value("position") == "fixed"
 }
 
 view Daydreams() {

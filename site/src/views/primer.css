@@ -9,7 +9,3 @@ strong { color: white }
 
 details { --muted-foreground: #eaf7fa; --border: #fff4; margin: .9rem 0 0; padding: 0; border: 0 }
 summary { padding: 0; font-weight: 400 }
-
-@media (width < 73.75rem) {
-  .primer { grid-column: 1 / -1 }
-}

@@ -1,4 +1,5 @@
-/* The map is square, and this leaves room for the top bar and the caption. */
+/* The map is square, and this leaves room for the top bar and the caption. A height in
+   breakpoints.css counts on the 8.5rem. */
 .stage { --map-width: min(100%, max(22rem, 100dvh - 8.5rem)); color: white }
 
 .frame { position: relative; width: var(--map-width); margin-inline: auto }
@@ -32,31 +33,3 @@
 }
 
 .sky :global(svg) { color: #ffe08a }
-
-@media (width < calc(25rem + 360px)) {
-  .stage { order: -1 }
-}
-
-/* On a small map the tools would cover Ada's bell, and sooner on a touch screen, where they're larger. */
-@media (width < 47.5rem), (pointer: coarse) and ((width < 54.375rem) or (height < 37.5rem)) {
-  .tools { top: calc(100% + .5rem) }
-
-  .caption {
-    display: grid;
-    align-items: center;
-    width: var(--map-width);
-    min-height: 3.2rem;
-    margin-inline: auto;
-    padding: 0 9.2rem 0 .3rem;
-    text-align: start;
-    font-size: .85rem;
-    line-height: 1.25;
-  }
-
-  .stage:has(.pencil) .caption { padding-right: 12.2rem }
-}
-
-/* With large text and the goal beside the map, there's no room for the caption next to the tools. */
-@media (calc(25rem + 360px) <= width < 47.5rem) {
-  .stage:has(.tools) .caption { margin-top: calc(var(--control-height) + .75rem); padding: 0 }
-}

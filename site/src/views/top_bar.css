@@ -4,7 +4,3 @@
 
 h1 { flex: 1; gap: .45em; margin: 0; font-size: clamp(1.05rem, 4.4vw, 1.7rem); color: white }
 img { width: 1.25em; border-radius: 0 0 .25em .25em }
-
-@media (width < calc(25rem + 360px)) {
-  .top-bar { height: 3.2rem; padding-inline: .5rem }
-}
