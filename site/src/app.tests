@@ -1,8 +1,21 @@
 import test_tabs { css, open_tab }
 
-import ./playing { charted, let_days_pass }
+import ./playing { charted, draw, let_days_pass, prize }
+import ./rules/layout { spot }
 
 with test_tabs
+
+test "the README's first puzzle goes as it says" {
+  tab = open_tab("/?island=1")
+  expect tab.is_visible("A little doubt") and charted(tab, "wanted") == "2-3"
+  let_days_pass(tab)
+  expect tab.is_visible("Ada rang on evening 1, but should ring on evening 2.")
+  draw(tab, [spot(3, 0), spot(3, 1)])
+  let_days_pass(tab)
+  expect tab.is_visible("Right on schedule!") and prize(tab) == "star"
+  tab.click("Sail on")
+  expect tab.is_visible("Left in the dark")
+}
 
 test "the bells sound in a real browser without an error, and muting them is remembered" {
   tab = open_tab("/")
