@@ -27,11 +27,7 @@ pub data Level {
 }
 
 pub fn Level.puzzle(self) -> Puzzle {
-  ground = Ground {
-    population: @population,
-    yews: read_plots(@yews),
-    rocks: read_plots(@rocks),
-  }
+  ground = Ground { population: @population, yews: read_plots(@yews), rocks: read_plots(@rocks) }
 
   Puzzle(@blue.words().list().map(word => read_world(word)), Garden(ground, read_plots(@answer)))
 }
