@@ -95,6 +95,9 @@ pub fn Stroke.applied_to(self, sketch: Sketch) -> Sketch {
   var garden = sketch.garden
   is_planting = not garden.planted.has(first)
   for plot in plots { garden.set(plot, is_planting) }
+
+  // No hedge has come to a cross, so none is rubbed out.
+  prove every plot in sketch.crosses { not plots.has(plot) and not garden.planted.has(plot) }
   sketch.with_garden(garden)
 }
 
